@@ -1,0 +1,82 @@
+// What each tile shows, and the editor's rules for choosing a tile.
+
+// A tile's number, as the old maps give it.
+pub type Tile = Int
+
+// A position in a tileset's list of terrains.
+pub type Terrain = Size
+
+pub data Corners {
+  top_left: Terrain,
+  top_right: Terrain,
+  bottom_left: Terrain,
+  bottom_right: Terrain,
+}
+
+// What a decoration's tile shows. It has no `ground` if it fills its cell, as a house does.
+pub data Decoration { name: Text, ground: Tile? }
+
+// The tiles that draw one decoration: the same everywhere, or one for each ground tile.
+type Artwork = fills_cell(Tile) | by_ground(Map<Tile, Tile>)
+
+pub type Tileset {
+  pub readonly terrains: List<Text>,
+  pub readonly grounds: Map<Tile, Corners> = Map(),
+  pub readonly decorations: Map<Tile, Decoration> = Map(),
+  first_with_corners: Map<Corners, Tile> = Map(),
+  artwork: Map<Text, Artwork> = Map(),
+}
+
+pub type Refusal = already_described | not_ground(Tile) | same_as(Tile) | with_and_without_ground
+
+pub fn Tileset.new(take terrains: List<Text>) -> Tileset { Tileset { terrains } }
+
+pub fn Tileset.describes(self, tile: Tile) -> Bool { @grounds.has(tile) or @decorations.has(tile) }
+
+pub fn Tileset.add_ground(edit self, tile: Tile, corners: Corners) {
+  if @describes(tile) { fail Refusal.already_described }
+  @grounds[tile] = corners
+  if not @first_with_corners.has(corners) { @first_with_corners[corners] = tile }
+}
+
+// Refuses a tile that, once it was lifted, couldn't be told from another.
+pub fn Tileset.add_decoration(edit self, tile: Tile, decoration: Decoration) {
+  if @describes(tile) { fail Refusal.already_described }
+  if decoration.ground is some(ground) {
+    if not @grounds.has(ground) { fail Refusal.not_ground(ground) }
+    match edit @artwork.get_or_insert(decoration.name, :by_ground(Map())) {
+      :fills_cell(_) => fail Refusal.with_and_without_ground
+      :by_ground(tiles) => {
+        if tiles.get(ground) is some(other) { fail Refusal.same_as(other) }
+        tiles[ground] = tile
+      }
+    }
+  } else {
+    match @artwork.get(decoration.name) {
+      some(:fills_cell(other)) => fail Refusal.same_as(other)
+      some(:by_ground(_)) => fail Refusal.with_and_without_ground
+      none => @artwork[decoration.name] = :fills_cell(tile)
+    }
+  }
+
+  @decorations[tile] = decoration
+}
+
+// What's left of a tile once any decoration is lifted off. Returns none if nothing is left.
+pub fn Tileset.ground_of(self, tile: Tile) -> Tile? {
+  if @decorations.get(tile) is some(decoration) { decoration.ground } else { tile }
+}
+
+// Returns none for a tile that isn't described, or whose decoration fills the cell.
+pub fn Tileset.corners_of(self, tile: Tile) -> Corners? { @grounds.get(try @ground_of(tile)) }
+
+// The editor's automatic choice, which is the first ground tile that has these corners.
+pub fn Tileset.choose(self, corners: Corners) -> Tile? { @first_with_corners.get(corners) }
+
+// The tile that shows a decoration over this ground, if there is one.
+pub fn Tileset.decorate(self, ground: Tile?, name: Str) -> Tile? {
+  match try @artwork.get(name) {
+    :fills_cell(tile) => tile
+    :by_ground(tiles) => tiles.get(try ground)
+  }
+}

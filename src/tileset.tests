@@ -1,0 +1,49 @@
+const all_grass = Corners { top_left: 0, top_right: 0, bottom_left: 0, bottom_right: 0 }
+const shore = Corners { top_left: 0, top_right: 0, bottom_left: 1, bottom_right: 1 }
+
+fn meadow() -> Tileset {
+  var tiles = Tileset(["grass", "water"])
+  tiles.add_ground(7, all_grass)
+  tiles.add_ground(1, all_grass)
+  tiles.add_ground(2, shore)
+  tiles.add_decoration(40, Decoration { name: "reeds", ground: 2 })
+  tiles.add_decoration(50, Decoration { name: "house", ground: none })
+  tiles
+}
+
+test "the editor chooses the first tile with the right corners" {
+  expect meadow().choose(all_grass) == 7
+  expect meadow().choose(shore) == 2
+  expect meadow().choose(Corners { ..shore, top_left: 1 }) is none
+}
+
+test "a decorated tile has the corners of its ground" {
+  expect meadow().corners_of(40) == shore
+  expect meadow().corners_of(50) is none
+  expect meadow().corners_of(99) is none
+}
+
+test "a decoration needs a tile for its ground, unless it fills the cell" {
+  expect meadow().decorate(2, "reeds") == 40
+  expect meadow().decorate(7, "reeds") is none
+  expect meadow().decorate(7, "house") == 50
+  expect meadow().decorate(none, "house") == 50
+}
+
+test "tiles that couldn't be told apart are refused" {
+  var tiles = meadow()
+  expect tiles.add_ground(40, shore) fails :already_described
+  expect tiles.add_decoration(2, Decoration { name: "well", ground: none }) fails :already_described
+  expect tiles.add_decoration(41, Decoration { name: "reeds", ground: 2 }) fails :same_as(40)
+  expect tiles.add_decoration(41, Decoration { name: "house", ground: none }) fails :same_as(50)
+  expect tiles.add_decoration(41, Decoration { name: "frog", ground: 40 }) fails :not_ground(40)
+  expect tiles.add_decoration(41, Decoration {
+    name: "house",
+    ground: 2,
+  }) fails :with_and_without_ground
+
+  expect tiles.add_decoration(41, Decoration {
+    name: "reeds",
+    ground: none,
+  }) fails :with_and_without_ground
+}
