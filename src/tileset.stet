@@ -31,6 +31,8 @@ pub type Refusal = already_described | not_ground(Tile) | same_as(Tile) | with_a
 
 pub fn Tileset.new(take terrains: List<Text>) -> Tileset { Tileset { terrains } }
 
+pub fn Tileset.terrain_named(self, name: Str) -> Terrain? { @terrains.find(name) }
+
 pub fn Tileset.describes(self, tile: Tile) -> Bool { @grounds.has(tile) or @decorations.has(tile) }
 
 pub fn Tileset.add_ground(edit self, tile: Tile, corners: Corners) {

@@ -1,0 +1,6 @@
+// Something that's wrong in a file, worded for the person who has to mend it.
+pub data Mistake { message: Text }
+
+pub fn Mistake.on_line(line: Int, message: Str) -> Mistake {
+  Mistake { message: "line {line}: {message}" }
+}

@@ -1,0 +1,92 @@
+// Reads a tileset's description, which has lines like these:
+//
+//     terrains grass water
+//     12 ground grass grass water water   # top left, top right, bottom left, bottom right
+//     50 decoration reeds on 12
+//     60 decoration house
+import ./mistake { Mistake }
+import ./tileset { Corners, Decoration, Refusal, Terrain, Tile, Tileset }
+
+type Line { number: Int, words: List<Str> }
+
+// Leaves out comments and blank lines.
+fn split_lines(text: Str) -> List<Line> {
+  var lines = List<Line>()
+  for index, line in text.trim_prefix("\u{feff}").lines() {
+    words = line.cut('#').0.words().list()
+    if not words.is_empty() { lines.push(Line { number: index + 1, words }) }
+  }
+
+  lines
+}
+
+fn Line.mistake(self, message: Str) -> Mistake { Mistake.on_line(@number, message) }
+
+fn Line.tile(self, word: Str) -> Tile {
+  word.to_int() else fail @mistake("\"{word}\" isn't a tile number")
+}
+
+fn Line.terrain(self, tiles: Tileset, name: Str) -> Terrain {
+  tiles.terrain_named(name) else fail @mistake("\"{name}\" isn't one of the terrains")
+}
+
+fn Line.terrain_names(self) -> List<Text> {
+  if @words is not ["terrains", _, ..] { fail @mistake("expected \"terrains NAME...\" first") }
+  var names = List<Text>()
+  for name in @words[1..] {
+    if names.has(name) { fail @mistake("the terrain \"{name}\" is listed twice") }
+    names.push(name)
+  }
+
+  names
+}
+
+type Description = ground(Corners) | decoration(Decoration)
+
+fn Line.description(self, tiles: Tileset) -> Description {
+  match @words {
+    [_, "ground", top_left, top_right, bottom_left, bottom_right] => :ground(Corners {
+      top_left: @terrain(tiles, top_left),
+      top_right: @terrain(tiles, top_right),
+      bottom_left: @terrain(tiles, bottom_left),
+      bottom_right: @terrain(tiles, bottom_right),
+    })
+    [_, "decoration", name] => :decoration(Decoration { name, ground: none })
+    [_, "decoration", name, "on", ground] => :decoration(Decoration { name, ground: @tile(ground) })
+    else => fail @mistake(
+      "expected \"TILE ground\" and four terrains, or \"TILE decoration NAME [on TILE]\""
+    )
+  }
+}
+
+fn Line.refused(self, tile: Tile, refusal: Refusal) -> Mistake {
+  @mistake(match refusal {
+    :already_described => "tile {tile} is described twice"
+    :not_ground(other) => "tile {other} isn't described as ground"
+    :same_as(other) =>
+      "tile {tile} is the same as tile {other}, so give its decoration another name"
+    :with_and_without_ground => "a decoration can't both fill its cell and be on a ground tile"
+  })
+}
+
+pub fn parse(text: Str) -> Tileset {
+  lines = split_lines(text)
+  heading = lines.first() else fail Mistake { message: "the tileset is empty" }
+  var tiles = Tileset(heading.terrain_names())
+
+  // Decorations are added last, so that one can name a ground tile further down the file.
+  var decorations = List<(Line, Tile, Decoration)>()
+  for line in lines[1..] {
+    tile = line.tile(line.words[0])
+    match line.description(tiles) {
+      :ground(corners) => tiles.add_ground(tile, corners) catch e { fail line.refused(tile, e) }
+      :decoration(decoration) => decorations.push((line, tile, decoration))
+    }
+  }
+
+  for (line, tile, decoration) in decorations {
+    tiles.add_decoration(tile, decoration) catch e { fail line.refused(tile, e) }
+  }
+
+  tiles
+}

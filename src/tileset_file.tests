@@ -1,0 +1,38 @@
+fn complaint(text: Str) -> Text? {
+  _ = parse(text) catch e { return e.message }
+  none
+}
+
+test "reads each kind of line, in any order, with comments and Windows line ends" {
+  tiles = parse(
+    "\u{feff}# Shore\r\nterrains a b c\r\n\r\n5 decoration reeds on 2\r\n"
+      + "2\tground a b c b # an edge\r\n6 decoration house"
+  )
+
+  expect tiles.terrains == ["a", "b", "c"]
+  expect tiles.grounds
+    == Map.of_pairs([(2, Corners { top_left: 0, top_right: 1, bottom_left: 2, bottom_right: 1 })])
+  expect tiles.decorations.get(5) == Decoration { name: "reeds", ground: 2 }
+  expect tiles.decorations.get(6) == Decoration { name: "house", ground: none }
+}
+
+test "a mistake is reported with its line" {
+  expect complaint("# nothing") == "the tileset is empty"
+  expect complaint("\nterrains") == `line 2: expected "terrains NAME..." first`
+  expect complaint("terrains a a") == `line 1: the terrain "a" is listed twice`
+  expect complaint("terrains a\nx ground a a a a") == `line 2: "x" isn't a tile number`
+  expect complaint("terrains a\n1 ground a a b a") == `line 2: "b" isn't one of the terrains`
+  expect complaint("terrains a\n1 ground a a a")
+    == `line 2: expected "TILE ground" and four terrains, or "TILE decoration NAME [on TILE]"`
+  expect complaint("terrains a\n1 ground a a a a\n1 ground a a a a")
+    == "line 3: tile 1 is described twice"
+  expect complaint("terrains a\n1 decoration x on 1") == "line 2: tile 1 isn't described as ground"
+  expect complaint("terrains a\n1 decoration x\n2 decoration x")
+    == "line 3: tile 2 is the same as tile 1, so give its decoration another name"
+  expect complaint("terrains a\n0 ground a a a a\n1 decoration x\n2 decoration x on 0")
+    == "line 4: a decoration can't both fill its cell and be on a ground tile"
+}
+
+const summer: Str = embed "../example/summer.tiles"
+
+expect parse(summer).grounds.size == 32
