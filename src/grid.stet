@@ -2,6 +2,8 @@
 
 pub data Point { x: Int, y: Int }
 
+pub fn Point.moved(self, right: Int, down: Int) -> Point { Point { x: @x + right, y: @y + down } }
+
 pub type Grid<T> {
   pub readonly width: Size,
   pub readonly height: Size,
