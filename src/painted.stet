@@ -1,0 +1,60 @@
+// A map as the new editor keeps it, and how the editor draws it.
+import ./grid { Grid, Point }
+import ./tileset { Corners, Terrain, Tile, Tileset }
+
+// Why a cell needs an override.
+pub type Reason =
+  | outvoted     // One of the tile's corners went to a neighbor's terrain.
+  | variant      // The corners fit, but the editor chooses another tile for them.
+  | empty        // The cell has no tile.
+  | undescribed  // The tileset doesn't have the tile.
+
+// A tile that's drawn in place of the editor's choice, under any decoration.
+pub data Override { tile: Tile, reason: Reason }
+
+// `terrain` has a value for each corner, so it's one wider and one higher than the map.
+pub data PaintedMap {
+  terrain: Grid<Terrain>,
+  decorations: Map<Point, Text> = Map(),
+  overrides: Map<Point, Override> = Map(),
+} where terrain.width > 0 and terrain.height > 0
+
+pub fn PaintedMap.width(self) -> Size { @terrain.width - 1 }
+pub fn PaintedMap.height(self) -> Size { @terrain.height - 1 }
+
+pub fn PaintedMap.corners_at(self, cell: Point) -> Corners {
+  Corners {
+    top_left: @terrain.at(cell),
+    top_right: @terrain.at(cell.moved(1, 0)),
+    bottom_left: @terrain.at(cell.moved(0, 1)),
+    bottom_right: @terrain.at(cell.moved(1, 1)),
+  }
+}
+
+// The ground tile that the editor chooses for a cell by itself.
+pub fn PaintedMap.automatic_ground(self, tiles: Tileset, cell: Point) -> Tile? {
+  tiles.choose(@corners_at(cell))
+}
+
+// The tile that a cell shows if it has this ground. Returns none if the tileset has no such tile.
+pub fn PaintedMap.tile_over(self, tiles: Tileset, cell: Point, ground: Tile?) -> Tile? {
+  if @decorations.get(cell) is some(name) { tiles.decorate(ground, name) } else { ground }
+}
+
+pub fn PaintedMap.tile_at(self, tiles: Tileset, cell: Point) -> Tile? {
+  @tile_over(tiles, cell, @overrides.get(cell)?.tile else @automatic_ground(tiles, cell))
+}
+
+pub data NoTile { cell: Point }
+
+pub fn PaintedMap.redraw(self, tiles: Tileset) -> Grid<Tile> {
+  var placed = grid.filled_by(@width(), @height(), _ => 0)
+  for y in 0..@height() {
+    for x in 0..@width() {
+      cell = Point { x, y }
+      placed.set(cell, @tile_at(tiles, cell) else fail NoTile { cell })
+    }
+  }
+
+  placed
+}
