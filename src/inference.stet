@@ -1,5 +1,6 @@
 // Works out the terrain at each corner of a hand-tiled map.
 import ./grid { Grid, Point }
+import ./ties
 import ./tileset { Terrain, Tile, Tileset }
 import ./votes { votes_at }
 
@@ -28,8 +29,9 @@ fn fill_gaps(take corners: Grid<Terrain?>) -> Grid<Terrain> {
 }
 
 pub fn infer_terrain(tiles: Tileset, placed: Grid<Tile>) -> Grid<Terrain> {
+  preferred = ties.preferences(tiles, placed)
   winners = grid.filled_by(placed.width + 1, placed.height + 1, corner => {
-    votes_at(tiles, placed, corner).winner()
+    votes_at(tiles, placed, corner).winner(preferred.get(corner))
   })
 
   fill_gaps(winners)

@@ -30,22 +30,30 @@ pub fn Votes.leads(self, terrain: Terrain) -> Bool {
   @cast.all(vote => vote is not some(other) or @count(other) <= @count(terrain))
 }
 
+pub fn Votes.has_leader_besides(self, terrain: Terrain) -> Bool {
+  @cast.any(vote => vote is some(other) and other != terrain and @leads(other))
+}
+
 pub spec fn Votes.all_agree_on(self, terrain: Terrain) -> Bool {
   (any vote in @cast { vote == terrain })
     and every vote in @cast { vote is none or vote == terrain }
 }
 
-// The terrain with the most votes. A tie goes to the one that the tileset lists first.
-pub fn Votes.winner(self) -> Terrain? {
+// The terrain with the most votes. A tie goes to `preferred` if that's among the leaders, and
+// otherwise to the leader that the tileset lists first.
+pub fn Votes.winner(self, preferred: Terrain? = none) -> Terrain? {
   claim (result is none) == every vote in @cast { vote is none }
   claim if result is some(terrain) {
     every other: Terrain { @count(other) <= @count(terrain) }
   }
 
-  @cast.filter_map(vote => vote).filter(terrain => @leads(terrain)).min()
+  leaders = @cast.filter_map(vote => vote).filter(terrain => @leads(terrain))
+  if preferred is some(terrain) and leaders.has(terrain) { terrain } else { leaders.min() }
 }
 
 expect Votes { cast: [0, 1, 2, 1] }.winner() == 1
 expect Votes { cast: [2, 1, 2, 1] }.winner() == 1
 expect Votes { cast: [none, none, 2, none] }.winner() == 2
 expect Votes { cast: [none, none, none, none] }.winner() is none
+expect Votes { cast: [2, 1, 2, 1] }.winner(preferred: 2) == 2
+expect Votes { cast: [1, 1, 2, 1] }.winner(preferred: 2) == 1
