@@ -2,6 +2,10 @@
 
 pub data Point { x: Int, y: Int }
 
+pub Point is Shown {
+  fn text(self) -> Text { "({@x}, {@y})" }
+}
+
 pub fn Point.moved(self, right: Int, down: Int) -> Point { Point { x: @x + right, y: @y + down } }
 
 pub type Grid<T> {

@@ -1,4 +1,5 @@
 // A map as the new editor keeps it, and how the editor draws it.
+import json { Json }
 import ./grid { Grid, Point }
 import ./tileset { Corners, Terrain, Tile, Tileset }
 
@@ -8,6 +9,8 @@ pub type Reason =
   | variant      // The corners fit, but the editor chooses another tile for them.
   | empty        // The cell has no tile.
   | undescribed  // The tileset doesn't have the tile.
+
+pub Reason is Json
 
 // A tile that's drawn in place of the editor's choice, under any decoration.
 pub data Override { tile: Tile, reason: Reason }
@@ -21,6 +24,10 @@ pub data PaintedMap {
 
 pub fn PaintedMap.width(self) -> Size { @terrain.width - 1 }
 pub fn PaintedMap.height(self) -> Size { @terrain.height - 1 }
+
+pub fn PaintedMap.has(self, cell: Point) -> Bool {
+  0 <= cell.x < @width() and 0 <= cell.y < @height()
+}
 
 pub fn PaintedMap.corners_at(self, cell: Point) -> Corners {
   Corners {

@@ -1,0 +1,69 @@
+import ./convert { convert }
+import ./samples { SmallMap, map_of, summer }
+import ./tileset_file
+
+const sample_text = """
+  \{
+    "format": "terrain-map/1",
+    "terrains": ["grass","water","cliff"],
+    "corners": [
+      [0,0,1],
+      [0,0,0]
+    ],
+    "decorations": [
+      \{"x":0,"y":0,"name":"flowers"}
+    ],
+    "overrides": [
+      \{"x":0,"y":0,"tile":40,"reason":"variant"}
+    ]
+  }
+
+  """
+
+expect write(summer(), convert(summer(), map_of("53,2"))) == sample_text
+expect is_converted_map(sample_text)
+
+test "other files aren't taken for converted maps" {
+  expect not is_converted_map(each("", "0", "0,1\n", "terrains a", `{"format":"other"}`))
+}
+
+test "a converted map reads back as it was written" (sample: SmallMap) {
+  tiles = summer()
+  painted = convert(tiles, sample.placed())
+  expect parse(tiles, write(tiles, painted)) == painted
+}
+
+test "names with quotes and accents read back" {
+  tiles = tileset_file.parse("terrains \"pré\\\n1 decoration a\"b")
+  painted = convert(tiles, map_of("1"))
+  expect parse(tiles, write(tiles, painted)) == painted
+}
+
+test "another tileset finds the terrains by name" {
+  painted = parse(tileset_file.parse("terrains water grass"), sample_text)
+  expect painted.terrain.rows == [[1, 1, 0], [1, 1, 1]]
+}
+
+fn complaint(part: Str, replacement: Str) -> Text? {
+  _ = parse(summer(), sample_text.replace(part, replacement)) catch e { return e.message }
+  none
+}
+
+test "a damaged map is refused" {
+  expect complaint("map/1", "map/2") == "the format isn't terrain-map/1"
+  expect complaint("water", "lava") == `the tileset has no "lava" terrain`
+  expect complaint("[0,0,1]", "[0,0,-1]") == "there's no terrain number -1"
+  expect complaint("[0,0,1],", each("", "[0,0],"))
+    == "the corners must form a rectangle of at least 2 by 2"
+  expect complaint(`0,"name"`, `1,"name"`) == "the decoration at (0, 1) is off the map"
+  expect complaint(`0,"tile"`, `-1,"tile"`) == "the override at (0, -1) is off the map"
+  expect complaint(`"variant"}`, `"variant"},{"x":0,"y":0,"tile":1,"reason":"outvoted"}`)
+    == "there's more than one override at (0, 0)"
+  expect complaint("overrides", "overides") is some(message) and message.contains("overrides")
+}
+
+test "no changed byte makes reading or redrawing panic" (position: u16, new_byte: u8) {
+  var damaged = copy sample_text.bytes
+  damaged[Int(position) % damaged.size] = new_byte
+  _ = parse(summer(), damaged.utf8_lossy()).redraw(summer()) catch _ { return }
+}
