@@ -43,13 +43,17 @@ pub fn PaintedMap.automatic_ground(self, tiles: Tileset, cell: Point) -> Tile? {
   tiles.choose(@corners_at(cell))
 }
 
+pub fn PaintedMap.ground_at(self, tiles: Tileset, cell: Point) -> Tile? {
+  @overrides.get(cell)?.tile else @automatic_ground(tiles, cell)
+}
+
 // The tile that a cell shows if it has this ground. Returns none if the tileset has no such tile.
 pub fn PaintedMap.tile_over(self, tiles: Tileset, cell: Point, ground: Tile?) -> Tile? {
   if @decorations.get(cell) is some(name) { tiles.decorate(ground, name) } else { ground }
 }
 
 pub fn PaintedMap.tile_at(self, tiles: Tileset, cell: Point) -> Tile? {
-  @tile_over(tiles, cell, @overrides.get(cell)?.tile else @automatic_ground(tiles, cell))
+  @tile_over(tiles, cell, @ground_at(tiles, cell))
 }
 
 pub data NoTile { cell: Point }
