@@ -15,6 +15,7 @@ import ./tileset_file
 // Converts hand-tiled maps into terrain for an editor that chooses its own edge tiles.
 type Command =
   | convert(maps: Maps, ConvertOptions)  // convert CSV maps, each to DIR/NAME.terrain.json
+  | show(map: cli.File, ReadOptions)     // mark and explain a converted map's overrides
   | redraw(map: cli.File, ReadOptions)   // print a converted map's tiles as CSV
 
 type Maps = List<cli.File> where it.size > 0
@@ -88,6 +89,12 @@ fn convert_files(maps: [cli.File], options: ConvertOptions) {
   }
 }
 
+fn show_file(map: cli.File, options: ReadOptions) {
+  tiles = load(options.tiles, tileset_file.parse)
+  painted = load(map, text => painted_file.parse(tiles, text))
+  io.with_stdout(add => add(report.overview(tiles, painted)))
+}
+
 fn redraw_file(map: cli.File, options: ReadOptions) {
   tiles = load(options.tiles, tileset_file.parse)
   painted = load(map, text => painted_file.parse(tiles, text))
@@ -102,6 +109,7 @@ fn main() -> u8 {
   command = cli.read<Command>("terrain") catch e { return cli.report(e) }
   attempt(() => match command {
     :convert(maps, options) => convert_files(maps, options)
+    :show(map, options) => show_file(map, options)
     :redraw(map, options) => redraw_file(map, options)
   })
 }

@@ -39,6 +39,29 @@ test "a converted map redraws as the original" with scenarios {
   })
 }
 
+test "show marks each override and explains it" with scenarios {
+  with_tool(() => {
+    write_file("lake.csv", "40,0,0,8,-1,35\n0,15,0,2,99,35\n0,0,50,0,30,35\n")
+    expect run_command(convert_lake).exit_code == 0
+    overview = """
+      6 by 3, 1 decoration, 4 overrides (1 outvoted, 1 variant, 1 empty, 1 undescribed)
+
+      v . . + _ .
+      . X . + ? .
+      . . * . + .
+
+      . plain  + edge  * decoration  X outvoted  v variant  _ empty  ? undescribed
+
+      (0, 0) variant: keeps tile 40, where the editor would choose 0
+      (4, 0) empty: keeps tile -1, where the editor has no tile for grass cliff water cliff
+      (1, 1) outvoted: keeps tile 15, where the editor would choose 0
+      (4, 1) undescribed: keeps tile 99, where the editor has no tile for water cliff grass cliff
+
+      """
+    expect run_command("show {lake_output} -t summer") == CommandResult { stdout: overview }
+  })
+}
+
 test "another tileset reskins a map, or says which tile it lacks" with scenarios {
   with_tool(() => {
     write_file("lake.csv", "50,2")

@@ -1,6 +1,6 @@
 // Describes a converted map for the person who has to tidy it up.
 import ./grid { Point }
-import ./painted { PaintedMap, Reason }
+import ./painted { Override, PaintedMap, Reason }
 import ./tileset { Corners, Tileset }
 
 pub fn summary(painted: PaintedMap) -> Text {
@@ -15,6 +15,10 @@ pub fn summary(painted: PaintedMap) -> Text {
   "{painted.width()} by {painted.height()}, {decorations}, {overrides}{breakdown}"
 }
 
+fn corner_names(tiles: Tileset, corners: Corners) -> Text {
+  corners.list().map(terrain => tiles.terrains[terrain]).join(" ")
+}
+
 // Says which tile an artist would have to add for a cell to be drawn.
 pub fn missing_tile(tiles: Tileset, painted: PaintedMap, cell: Point) -> Text {
   if painted.ground_at(tiles, cell) is some(ground)
@@ -22,7 +26,46 @@ pub fn missing_tile(tiles: Tileset, painted: PaintedMap, cell: Point) -> Text {
     return "cell {cell} needs a tile for \"decoration {name} on {ground}\""
   }
 
-  Corners { top_left, top_right, bottom_left, bottom_right } = painted.corners_at(cell)
-  names = [top_left, top_right, bottom_left, bottom_right].map(terrain => tiles.terrains[terrain])
-  "cell {cell} needs a tile for \"ground {names.join(" ")}\""
+  "cell {cell} needs a tile for \"ground {corner_names(tiles, painted.corners_at(cell))}\""
+}
+
+table mark_for(reason: Reason) -> Str {
+  :outvoted    => "X"
+  :variant     => "v"
+  :empty       => "_"
+  :undescribed => "?"
+}
+
+fn mark_at(painted: PaintedMap, cell: Point) -> Str {
+  if painted.overrides.get(cell) is some(kept) { return mark_for(kept.reason) }
+  if painted.decorations.has(cell) { return "*" }
+  corners = painted.corners_at(cell)
+  if corners.list().all(terrain => terrain == corners.top_left) { "." } else { "+" }
+}
+
+fn describe_override(tiles: Tileset, painted: PaintedMap, cell: Point, kept: Override) -> Text {
+  instead = match painted.automatic_ground(tiles, cell) {
+    some(tile) => "would choose {tile}"
+    none => "has no tile for {corner_names(tiles, painted.corners_at(cell))}"
+  }
+
+  "{cell} {kept.reason.name}: keeps tile {kept.tile}, where the editor {instead}"
+}
+
+// A picture of the map with its overrides marked, and then a line for each of them.
+pub fn overview(tiles: Tileset, painted: PaintedMap) -> Text {
+  var text = "{summary(painted)}\n\n"
+  for y in 0..painted.height() {
+    marks = List.filled_by(painted.width(), x => mark_at(painted, Point { x, y }))
+    text.add("{marks.join(" ")}\n")
+  }
+
+  reasons = Reason.all.map(reason => "{mark_for(reason)} {reason.name}")
+  text.add("\n. plain  + edge  * decoration  {reasons.join("  ")}\n")
+  if not painted.overrides.is_empty() { text.add("\n") }
+  for cell, kept in painted.overrides {
+    text.add("{describe_override(tiles, painted, cell, kept)}\n")
+  }
+
+  text
 }

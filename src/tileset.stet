@@ -13,6 +13,8 @@ pub data Corners {
   bottom_right: Terrain,
 }
 
+pub fn Corners.list(self) -> [Terrain; 4] { [@top_left, @top_right, @bottom_left, @bottom_right] }
+
 // What a decoration's tile shows. It has no `ground` if it fills its cell, as a house does.
 pub data Decoration { name: Text, ground: Tile? }
 
