@@ -2,6 +2,7 @@
 import ./grid { Grid, Point }
 import ./inference { infer_terrain }
 import ./painted { Override, PaintedMap, Reason }
+import ./promises
 import ./tileset { Corners, Tile, Tileset }
 
 // What Tiled and most other editors write for a cell that has no tile.
@@ -21,10 +22,41 @@ fn override_for(tiles: Tileset, tile: Tile, corners: Corners) -> Override? {
   Override { tile: ground, reason: reason_for(tiles, ground, corners) }
 }
 
+// Whether the layers hold what the cells before (x, y) need, in reading order, and nothing else.
+spec fn is_converted_up_to(
+  tiles: Tileset,
+  placed: Grid<Tile>,
+  painted: PaintedMap,
+  x: Int,
+  y: Int,
+) -> Bool {
+  every cell: Point {
+    if placed.has(cell) and (cell.y < y or (cell.y == y and cell.x < x)) {
+      tile = placed.at(cell)
+      painted.has(cell)
+        and painted.decorations.get(cell) == tiles.decorations.get(tile)?.name
+        and painted.overrides.get(cell) == override_for(tiles, tile, painted.corners_at(cell))
+    } else {
+      not painted.decorations.has(cell) and not painted.overrides.has(cell)
+    }
+  }
+}
+
 pub fn convert(tiles: Tileset, placed: Grid<Tile>) -> PaintedMap {
+  claim result.width() == placed.width and result.height() == placed.height
+  claim promises.redraws_as_original(tiles, placed, result)
+  claim promises.keeps_agreed_corners(tiles, placed, result.terrain)
+  claim promises.follows_majority(tiles, placed, result.terrain)
+  claim promises.needs_every_override(tiles, placed, result)
+  claim promises.lifts_every_decoration(tiles, placed, result)
+
   var painted = PaintedMap { terrain: infer_terrain(tiles, placed) }
   for y in 0..placed.height {
+    invariant is_converted_up_to(tiles, placed, painted, 0, y)
+
     for x in 0..placed.width {
+      invariant is_converted_up_to(tiles, placed, painted, x, y)
+
       cell = Point { x, y }
       tile = placed.at(cell)
       if tiles.decorations.get(tile) is some(lifted) { painted.decorations[cell] = lifted.name }

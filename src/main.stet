@@ -12,6 +12,9 @@ import ./saving
 import ./tileset { Tileset }
 import ./tileset_file
 
+// Every write goes through the check that protects existing files.
+claim never uses files except [files.read, saving.save_map]
+
 // Converts hand-tiled maps into terrain for an editor that chooses its own edge tiles.
 type Command =
   | convert(maps: Maps, ConvertOptions)  // convert CSV maps, each to DIR/NAME.terrain.json

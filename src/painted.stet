@@ -53,12 +53,26 @@ pub fn PaintedMap.tile_over(self, tiles: Tileset, cell: Point, ground: Tile?) ->
 }
 
 pub fn PaintedMap.tile_at(self, tiles: Tileset, cell: Point) -> Tile? {
+  require @has(cell)
+  claim never panics
+
   @tile_over(tiles, cell, @ground_at(tiles, cell))
 }
 
 pub data NoTile { cell: Point }
 
 pub fn PaintedMap.redraw(self, tiles: Tileset) -> Grid<Tile> {
+  claim if fails {
+    any cell: Point { @has(cell) and @tile_at(tiles, cell) is none }
+  }
+
+  claim if succeeds { result.width == @width() and result.height == @height() }
+  claim if succeeds {
+    every cell: Point {
+      if @has(cell) { @tile_at(tiles, cell) == result.at(cell) }
+    }
+  }
+
   var placed = grid.filled_by(@width(), @height(), _ => 0)
   for y in 0..@height() {
     for x in 0..@width() {

@@ -28,6 +28,32 @@ pub type Tileset {
   first_with_corners: Map<Corners, Tile> = Map(),
   artwork: Map<Text, Artwork> = Map(),
 }
+  // A decoration that's lifted off its tile leaves bare ground, and can be put back.
+  claim every tile, decoration in @decorations {
+    not @grounds.has(tile) and is_drawn_as(@artwork, decoration, tile)
+  }
+  claim every _, decoration in @decorations {
+    if decoration.ground is some(ground) { @grounds.has(ground) }
+  }
+  // A decoration is drawn by a different tile on each ground.
+  claim every _, art in @artwork {
+    if art is :by_ground(tiles) {
+      every ground, tile in tiles {
+        @decorations.get(tile) is some(drawn) and drawn.ground == ground
+      }
+    }
+  }
+  // The index has a tile for each set of corners that any ground tile has.
+  claim every _, corners in @grounds { @first_with_corners.has(corners) }
+  claim every corners, tile in @first_with_corners { @grounds.get(tile) == corners }
+
+spec fn is_drawn_as(artwork: Map<Text, Artwork>, decoration: Decoration, tile: Tile) -> Bool {
+  match artwork.get(decoration.name) {
+    some(:fills_cell(only)) => decoration.ground is none and only == tile
+    some(:by_ground(tiles)) => decoration.ground is some(ground) and tiles.get(ground) == tile
+    none => false
+  }
+}
 
 pub type Refusal = already_described | not_ground(Tile) | same_as(Tile) | with_and_without_ground
 
@@ -75,7 +101,14 @@ pub fn Tileset.ground_of(self, tile: Tile) -> Tile? {
 pub fn Tileset.corners_of(self, tile: Tile) -> Corners? { @grounds.get(try @ground_of(tile)) }
 
 // The editor's automatic choice, which is the first ground tile that has these corners.
-pub fn Tileset.choose(self, corners: Corners) -> Tile? { @first_with_corners.get(corners) }
+pub fn Tileset.choose(self, corners: Corners) -> Tile? {
+  claim if result is some(tile) { @grounds.get(tile) == corners }
+  claim if result is none {
+    every _, own in @grounds { own != corners }
+  }
+
+  @first_with_corners.get(corners)
+}
 
 // The tile that shows a decoration over this ground, if there is one.
 pub fn Tileset.decorate(self, ground: Tile?, name: Str) -> Tile? {

@@ -12,7 +12,31 @@ fn corners_shown(tiles: Tileset, placed: Grid<Tile>, cell: Point) -> Corners? {
   if placed.has(cell) { tiles.corners_of(placed.at(cell)) } else { none }
 }
 
+// The terrain that a cell's tile shows at a corner, or none if it doesn't touch that corner.
+spec fn shown(tiles: Tileset, placed: Grid<Tile>, x: Int, y: Int, corner: Point) -> Terrain? {
+  row = try placed.rows.get(y)
+  corners = try tiles.corners_of(try row.get(x))
+  match (corner.x - x, corner.y - y) {
+    (0, 0) => corners.top_left
+    (1, 0) => corners.top_right
+    (0, 1) => corners.bottom_left
+    (1, 1) => corners.bottom_right
+    else => none
+  }
+}
+
+pub spec fn shown_around(tiles: Tileset, placed: Grid<Tile>, corner: Point) -> [Terrain?; 4] {
+  [
+    shown(tiles, placed, corner.x - 1, corner.y - 1, corner),
+    shown(tiles, placed, corner.x, corner.y - 1, corner),
+    shown(tiles, placed, corner.x - 1, corner.y, corner),
+    shown(tiles, placed, corner.x, corner.y, corner),
+  ]
+}
+
 pub fn votes_at(tiles: Tileset, placed: Grid<Tile>, corner: Point) -> Votes {
+  claim result.cast == shown_around(tiles, placed, corner)
+
   Votes {
     cast: [
       corners_shown(tiles, placed, corner.moved(-1, -1))?.bottom_right,
@@ -32,11 +56,6 @@ pub fn Votes.leads(self, terrain: Terrain) -> Bool {
 
 pub fn Votes.has_leader_besides(self, terrain: Terrain) -> Bool {
   @cast.any(vote => vote is some(other) and other != terrain and @leads(other))
-}
-
-pub spec fn Votes.all_agree_on(self, terrain: Terrain) -> Bool {
-  (any vote in @cast { vote == terrain })
-    and every vote in @cast { vote is none or vote == terrain }
 }
 
 // The terrain with the most votes. A tie goes to `preferred` if that's among the leaders, and
