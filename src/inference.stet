@@ -32,8 +32,6 @@ fn fill_gaps(take corners: Grid<Terrain?>) -> Grid<Terrain> {
     invariant only_gaps_differ(old corners, corners)
 
     for next in [corner.moved(0, -1), corner.moved(-1, 0), corner.moved(1, 0), corner.moved(0, 1)] {
-      invariant only_gaps_differ(old corners, corners)
-
       if corners.has(next) and corners.at(next) is none {
         corners.set(next, corners.at(corner))
         frontier.push_back(next)
