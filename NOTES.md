@@ -8,6 +8,8 @@
   has to give the original tile. An editor that chose at random would need more overrides.
 - **Can the editor keep a ground override under a decoration?** We assume so, which lets every
   decoration be lifted, even from a cell that needs an override.
+- **Do a season's tiles keep their numbers?** An override is saved as a tile number, so it's only
+  reskinned properly if they do. Terrain and decorations are reskinned either way.
 
 ## Rules that must always hold
 1. Redrawing a converted map with its overrides gives my original tile in every cell.
@@ -16,3 +18,16 @@
 4. No override is kept where the editor would choose the same tile anyway.
 5. Every decoration ends up on the decoration layer. None is invented, or left inside an override.
 6. Converting never overwrites my old maps, and only replaces a converted map if I ask it to.
+
+## Other rules
+- Only ground tiles, and decorations that are on one, count as touching a corner.
+- If no corner of a map has a vote, they all get the first terrain.
+- A flipped or rotated tile is just another tile number, and needs its own line in the tileset.
+- A map may have blank lines, spaces around its numbers and a comma after a row. An empty field, or
+  rows of different widths, are refused.
+- A tileset is refused if two tiles are the same decoration on the same ground, or if a decoration
+  both fills its cell and is on a ground tile. Names are single words, and `#` starts a comment.
+- A decoration that fills its cell never has an override, even if no ground tile fits under it.
+- If two maps would be saved under one name, ignoring the case of A to Z, nothing is converted.
+- Converting a map again succeeds without `--force` if the result is the same.
+- `redraw` prints nothing if the tileset can't draw some cell, and names the first tile it lacks.
