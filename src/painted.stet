@@ -1,6 +1,7 @@
 // A map as the new editor keeps it, and how the editor draws it.
 import json { Json }
 import ./grid { Grid, Point }
+import ./promises { editors_choice }
 import ./tileset { Corners, Terrain, Tile, Tileset }
 
 // Why a cell needs an override.
@@ -40,6 +41,8 @@ pub fn PaintedMap.corners_at(self, cell: Point) -> Corners {
 
 // The ground tile that the editor chooses for a cell by itself.
 pub fn PaintedMap.automatic_ground(self, tiles: Tileset, cell: Point) -> Tile? {
+  claim result == editors_choice(tiles, @terrain, cell)
+
   tiles.choose(@corners_at(cell))
 }
 

@@ -1,7 +1,7 @@
 // The rules in NOTES.md, as the terms in which `convert` claims them.
 import ./grid { Grid, Point }
 import ./painted { PaintedMap }
-import ./tileset { Terrain, Tile, Tileset }
+import ./tileset { Corners, Terrain, Tile, Tileset, first_listed }
 import ./votes { shown_around }
 
 pub spec fn redraws_as_original(tiles: Tileset, placed: Grid<Tile>, painted: PaintedMap) -> Bool {
@@ -41,14 +41,27 @@ pub spec fn follows_majority(tiles: Tileset, placed: Grid<Tile>, terrain: Grid<T
   }
 }
 
+// The ground tile that the editor chooses for a cell, found without the code that draws a map.
+pub spec fn editors_choice(tiles: Tileset, terrain: Grid<Terrain>, cell: Point) -> Tile? {
+  above = try terrain.rows.get(cell.y)
+  below = try terrain.rows.get(cell.y + 1)
+  first_listed(tiles.grounds, Corners {
+    top_left: try above.get(cell.x),
+    top_right: try above.get(cell.x + 1),
+    bottom_left: try below.get(cell.x),
+    bottom_right: try below.get(cell.x + 1),
+  })
+}
+
 // Each override differs from the editor's choice, and its cell would be drawn wrong without it.
 pub spec fn needs_every_override(tiles: Tileset, placed: Grid<Tile>, painted: PaintedMap) -> Bool {
   every cell: Point {
     if painted.overrides.get(cell) is some(kept) {
+      chosen = editors_choice(tiles, painted.terrain, cell)
       placed.has(cell)
         and painted.has(cell)
-        and painted.automatic_ground(tiles, cell) != kept.tile
-        and painted.tile_over(tiles, cell, painted.automatic_ground(tiles, cell)) != placed.at(cell)
+        and chosen != kept.tile
+        and painted.tile_over(tiles, cell, chosen) != placed.at(cell)
     }
   }
 }

@@ -43,9 +43,17 @@ pub type Tileset {
       }
     }
   }
-  // The index has a tile for each set of corners that any ground tile has.
+  // The index has the first tile for each set of corners that any ground tile has.
+  claim every corners: Corners {
+    @first_with_corners.get(corners) == first_listed(@grounds, corners)
+  }
   claim every _, corners in @grounds { @first_with_corners.has(corners) }
   claim every corners, tile in @first_with_corners { @grounds.get(tile) == corners }
+
+// The editor's rule: of the ground tiles that have these corners, the one that's listed first.
+pub spec fn first_listed(grounds: Map<Tile, Corners>, corners: Corners) -> Tile? {
+  grounds.entry_list().first_where(entry => entry.value == corners)?.key
+}
 
 spec fn is_drawn_as(artwork: Map<Text, Artwork>, decoration: Decoration, tile: Tile) -> Bool {
   match artwork.get(decoration.name) {
@@ -64,6 +72,11 @@ pub fn Tileset.terrain_named(self, name: Str) -> Terrain? { @terrains.find(name)
 pub fn Tileset.describes(self, tile: Tile) -> Bool { @grounds.has(tile) or @decorations.has(tile) }
 
 pub fn Tileset.add_ground(edit self, tile: Tile, corners: Corners) {
+  claim succeeds == not (old self).describes(tile)
+  claim if succeeds {
+    @grounds.entry_list() == (old @grounds).entry_list() + [MapEntry { key: tile, value: corners }]
+  }
+
   if @describes(tile) { fail Refusal.already_described }
   @grounds[tile] = corners
   if not @first_with_corners.has(corners) { @first_with_corners[corners] = tile }
@@ -102,6 +115,7 @@ pub fn Tileset.corners_of(self, tile: Tile) -> Corners? { @grounds.get(try @grou
 
 // The editor's automatic choice, which is the first ground tile that has these corners.
 pub fn Tileset.choose(self, corners: Corners) -> Tile? {
+  claim result == first_listed(@grounds, corners)
   claim if result is some(tile) { @grounds.get(tile) == corners }
   claim if result is none {
     every _, own in @grounds { own != corners }
