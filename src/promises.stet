@@ -41,16 +41,20 @@ pub spec fn follows_majority(tiles: Tileset, placed: Grid<Tile>, terrain: Grid<T
   }
 }
 
-// The ground tile that the editor chooses for a cell, found without the code that draws a map.
-pub spec fn editors_choice(tiles: Tileset, terrain: Grid<Terrain>, cell: Point) -> Tile? {
+spec fn corners_of_cell(terrain: Grid<Terrain>, cell: Point) -> Corners? {
   above = try terrain.rows.get(cell.y)
   below = try terrain.rows.get(cell.y + 1)
-  first_listed(tiles.grounds, Corners {
+  Corners {
     top_left: try above.get(cell.x),
     top_right: try above.get(cell.x + 1),
     bottom_left: try below.get(cell.x),
     bottom_right: try below.get(cell.x + 1),
-  })
+  }
+}
+
+// The ground tile that the editor chooses for a cell, found without the code that draws a map.
+pub spec fn editors_choice(tiles: Tileset, terrain: Grid<Terrain>, cell: Point) -> Tile? {
+  first_listed(tiles.grounds, try corners_of_cell(terrain, cell))
 }
 
 // Each override differs from the editor's choice, and its cell would be drawn wrong without it.

@@ -35,11 +35,12 @@ pub type Tileset {
   claim every _, decoration in @decorations {
     if decoration.ground is some(ground) { @grounds.has(ground) }
   }
-  // A decoration is drawn by a different tile on each ground.
-  claim every _, art in @artwork {
-    if art is :by_ground(tiles) {
-      every ground, tile in tiles {
-        @decorations.get(tile) is some(drawn) and drawn.ground == ground
+  // A decoration is only drawn by its own tiles, and by a different one on each ground.
+  claim every name, art in @artwork {
+    match art {
+      :fills_cell(tile) => @decorations.get(tile) == Decoration { name, ground: none }
+      :by_ground(tiles) => every ground, tile in tiles {
+        @decorations.get(tile) == Decoration { name, ground }
       }
     }
   }
@@ -53,6 +54,21 @@ pub type Tileset {
 // The editor's rule: of the ground tiles that have these corners, the one that's listed first.
 pub spec fn first_listed(grounds: Map<Tile, Corners>, corners: Corners) -> Tile? {
   grounds.entry_list().first_where(entry => entry.value == corners)?.key
+}
+
+// The corners that the description gives a tile: its own if it's ground, and otherwise those of the
+// ground that it's drawn on. Claims use this, so it mustn't call `corners_of` or `ground_of`.
+pub spec fn Tileset.described_corners(self, tile: Tile) -> Corners? {
+  if @grounds.get(tile) is some(own) { return own }
+  decoration = try @decorations.get(tile)
+  @grounds.get(try decoration.ground)
+}
+
+// Whether a tile is described as this decoration, either on this ground or filling its cell.
+spec fn Tileset.shows(self, tile: Tile, name: Str, ground: Tile?) -> Bool {
+  @decorations.get(tile) is some(shown)
+    and shown.name == name
+    and (shown.ground is none or shown.ground == ground)
 }
 
 spec fn is_drawn_as(artwork: Map<Text, Artwork>, decoration: Decoration, tile: Tile) -> Bool {
@@ -111,7 +127,11 @@ pub fn Tileset.ground_of(self, tile: Tile) -> Tile? {
 }
 
 // Returns none for a tile that isn't described, or whose decoration fills the cell.
-pub fn Tileset.corners_of(self, tile: Tile) -> Corners? { @grounds.get(try @ground_of(tile)) }
+pub fn Tileset.corners_of(self, tile: Tile) -> Corners? {
+  claim result == @described_corners(tile)
+
+  @grounds.get(try @ground_of(tile))
+}
 
 // The editor's automatic choice, which is the first ground tile that has these corners.
 pub fn Tileset.choose(self, corners: Corners) -> Tile? {
@@ -126,6 +146,8 @@ pub fn Tileset.choose(self, corners: Corners) -> Tile? {
 
 // The tile that shows a decoration over this ground, if there is one.
 pub fn Tileset.decorate(self, ground: Tile?, name: Str) -> Tile? {
+  claim every tile: Tile { (result == tile) == @shows(tile, name, ground) }
+
   match try @artwork.get(name) {
     :fills_cell(tile) => tile
     :by_ground(tiles) => tiles.get(try ground)

@@ -15,7 +15,7 @@ fn corners_shown(tiles: Tileset, placed: Grid<Tile>, cell: Point) -> Corners? {
 // The terrain that a cell's tile shows at a corner, or none if it doesn't touch that corner.
 spec fn shown(tiles: Tileset, placed: Grid<Tile>, x: Int, y: Int, corner: Point) -> Terrain? {
   row = try placed.rows.get(y)
-  corners = try tiles.corners_of(try row.get(x))
+  corners = try tiles.described_corners(try row.get(x))
   match (corner.x - x, corner.y - y) {
     (0, 0) => corners.top_left
     (1, 0) => corners.top_right
