@@ -47,6 +47,7 @@ pub fn convert(tiles: Tileset, placed: Grid<Tile>) -> PaintedMap {
   claim promises.redraws_as_original(tiles, placed, result)
   claim promises.keeps_agreed_corners(tiles, placed, result.terrain)
   claim promises.follows_majority(tiles, placed, result.terrain)
+  claim promises.fills_from_nearest(tiles, placed, result.terrain)
   claim promises.needs_every_override(tiles, placed, result)
   claim promises.lifts_every_decoration(tiles, placed, result)
 

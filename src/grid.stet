@@ -8,6 +8,11 @@ pub Point is Shown {
 
 pub fn Point.moved(self, right: Int, down: Int) -> Point { Point { x: @x + right, y: @y + down } }
 
+// The distance between two points, along rows and columns.
+pub spec fn Point.steps_to(self, other: Point) -> Int {
+  max(@x - other.x, other.x - @x) + max(@y - other.y, other.y - @y)
+}
+
 pub type Grid<T> {
   pub readonly width: Size,
   pub readonly height: Size,

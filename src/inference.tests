@@ -23,6 +23,16 @@ test "a corner with no votes gets the nearest terrain" {
   expect inferred("60,-1") == ".../..."
 }
 
+test "terrain spreads up and down, and from any side" {
+  expect inferred("15/60/60/60/35") == "~~/~~/~~/^^/^^/^^"
+  expect inferred(each("15,60/60,60", "60,15/60,60", "60,60/15,60", "60,60/60,15")) == "~~~/~~~/~~~"
+}
+
+test "the nearest terrain is found along rows and columns, and not diagonally" {
+  // From the top left corner, the cliff is three across, and the water is two across and two down.
+  expect inferred("60,60,60,35/60,60,60,60/60,60,15,60").starts_with("^")
+}
+
 test "every corner gets a terrain with the most votes" (sample: SmallMap) {
   tiles = summer()
   placed = sample.placed()

@@ -41,6 +41,38 @@ pub spec fn follows_majority(tiles: Tileset, placed: Grid<Tile>, terrain: Grid<T
   }
 }
 
+pub spec fn has_votes(tiles: Tileset, placed: Grid<Tile>, corner: Point) -> Bool {
+  shown_around(tiles, placed, corner).any(vote => vote is not none)
+}
+
+pub spec fn is_nearest_with_votes(
+  tiles: Tileset,
+  placed: Grid<Tile>,
+  corner: Point,
+  source: Point,
+) -> Bool {
+  has_votes(tiles, placed, source) and every other: Point {
+    if has_votes(tiles, placed, other) { corner.steps_to(source) <= corner.steps_to(other) }
+  }
+}
+
+// Each corner has the terrain of a nearest one that has votes, or the first terrain if none has.
+pub spec fn fills_from_nearest(tiles: Tileset, placed: Grid<Tile>, terrain: Grid<Terrain>) -> Bool {
+  every corner: Point {
+    if terrain.has(corner) {
+      if any voted: Point { has_votes(tiles, placed, voted) } {
+        any source: Point {
+          is_nearest_with_votes(tiles, placed, corner, source)
+            and terrain.has(source)
+            and terrain.at(source) == terrain.at(corner)
+        }
+      } else {
+        terrain.at(corner) == 0
+      }
+    }
+  }
+}
+
 spec fn corners_of_cell(terrain: Grid<Terrain>, cell: Point) -> Corners? {
   above = try terrain.rows.get(cell.y)
   below = try terrain.rows.get(cell.y + 1)
