@@ -48,6 +48,7 @@ pub fn convert(tiles: Tileset, placed: Grid<Tile>) -> PaintedMap {
   claim promises.keeps_agreed_corners(tiles, placed, result.terrain)
   claim promises.follows_majority(tiles, placed, result.terrain)
   claim promises.fills_from_nearest(tiles, placed, result.terrain)
+  claim promises.has_only_listed_terrains(tiles, result.terrain)
   claim promises.needs_every_override(tiles, placed, result)
   claim promises.lifts_every_decoration(tiles, placed, result)
 

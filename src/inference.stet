@@ -104,6 +104,7 @@ pub fn infer_terrain(tiles: Tileset, placed: Grid<Tile>) -> Grid<Terrain> {
   claim promises.follows_majority(tiles, placed, result)
   claim promises.keeps_agreed_corners(tiles, placed, result)
   claim promises.fills_from_nearest(tiles, placed, result)
+  claim promises.has_only_listed_terrains(tiles, result)
 
   preferred = ties.preferences(tiles, placed)
   winners = grid.filled_by(placed.width + 1, placed.height + 1, corner => {
@@ -112,6 +113,10 @@ pub fn infer_terrain(tiles: Tileset, placed: Grid<Tile>) -> Grid<Terrain> {
 
   prove every corner: Point {
     is_known(winners, corner) == promises.has_votes(tiles, placed, corner)
+  }
+
+  prove every corner: Point {
+    if winners.has(corner) and winners.at(corner) is some(terrain) { terrain < tiles.terrains.size }
   }
 
   fill_gaps(winners)

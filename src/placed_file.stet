@@ -17,6 +17,8 @@ fn parse_row(line_number: Int, line: Str) -> List<Tile> {
 }
 
 pub fn parse(text: Str) -> Grid<Tile> {
+  claim if succeeds { result.width > 0 and result.height > 0 }
+
   var rows = List<List<Tile>>()
   for index, line in text.trim_prefix("\u{feff}").lines() {
     if line.is_blank() { continue }

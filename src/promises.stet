@@ -41,6 +41,12 @@ pub spec fn follows_majority(tiles: Tileset, placed: Grid<Tile>, terrain: Grid<T
   }
 }
 
+pub spec fn has_only_listed_terrains(tiles: Tileset, terrain: Grid<Terrain>) -> Bool {
+  every corner: Point {
+    if terrain.has(corner) { terrain.at(corner) < tiles.terrains.size }
+  }
+}
+
 pub spec fn has_votes(tiles: Tileset, placed: Grid<Tile>, corner: Point) -> Bool {
   shown_around(tiles, placed, corner).any(vote => vote is not none)
 }

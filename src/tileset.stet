@@ -15,6 +15,10 @@ pub data Corners {
 
 pub fn Corners.list(self) -> [Terrain; 4] { [@top_left, @top_right, @bottom_left, @bottom_right] }
 
+pub spec fn Corners.are_below(self, limit: Int) -> Bool {
+  @top_left < limit and @top_right < limit and @bottom_left < limit and @bottom_right < limit
+}
+
 // What a decoration's tile shows. It has no `ground` if it fills its cell, as a house does.
 pub data Decoration { name: Text, ground: Tile? }
 
@@ -28,6 +32,9 @@ pub type Tileset {
   first_with_corners: Map<Corners, Tile> = Map(),
   artwork: Map<Text, Artwork> = Map(),
 }
+  // Every terrain that a map can get has a name of its own, by which it's saved.
+  claim not @terrains.is_empty() and are_distinct(@terrains)
+  claim every _, corners in @grounds { corners.are_below(@terrains.size) }
   // A decoration that's lifted off its tile leaves bare ground, and can be put back.
   claim every tile, decoration in @decorations {
     not @grounds.has(tile) and is_drawn_as(@artwork, decoration, tile)
@@ -50,6 +57,12 @@ pub type Tileset {
   }
   claim every _, corners in @grounds { @first_with_corners.has(corners) }
   claim every corners, tile in @first_with_corners { @grounds.get(tile) == corners }
+
+pub spec fn are_distinct(names: [Text]) -> Bool {
+  every j in 0..names.size {
+    every i in 0..j { names[i] != names[j] }
+  }
+}
 
 // The editor's rule: of the ground tiles that have these corners, the one that's listed first.
 pub spec fn first_listed(grounds: Map<Tile, Corners>, corners: Corners) -> Tile? {
@@ -81,13 +94,18 @@ spec fn is_drawn_as(artwork: Map<Text, Artwork>, decoration: Decoration, tile: T
 
 pub type Refusal = already_described | not_ground(Tile) | same_as(Tile) | with_and_without_ground
 
-pub fn Tileset.new(take terrains: List<Text>) -> Tileset { Tileset { terrains } }
+pub fn Tileset.new(take terrains: List<Text>) -> Tileset {
+  proved require not terrains.is_empty() and are_distinct(terrains)
+
+  Tileset { terrains }
+}
 
 pub fn Tileset.terrain_named(self, name: Str) -> Terrain? { @terrains.find(name) }
 
 pub fn Tileset.describes(self, tile: Tile) -> Bool { @grounds.has(tile) or @decorations.has(tile) }
 
 pub fn Tileset.add_ground(edit self, tile: Tile, corners: Corners) {
+  proved require corners.are_below(@terrains.size)
   claim succeeds == not (old self).describes(tile)
   claim if succeeds {
     @grounds.entry_list() == (old @grounds).entry_list() + [MapEntry { key: tile, value: corners }]

@@ -66,6 +66,11 @@ pub fn Votes.winner(self, preferred: Terrain? = none) -> Terrain? {
     every other: Terrain { @count(other) <= @count(terrain) }
   }
 
+  claim if result is some(terrain) { @cast.has(terrain) }
+  claim if result is some(terrain) and preferred != terrain {
+    every earlier in 0..terrain { @count(earlier) < @count(terrain) }
+  }
+
   leaders = @cast.filter_map(vote => vote).filter(terrain => @leads(terrain))
   if preferred is some(terrain) and leaders.has(terrain) { terrain } else { leaders.min() }
 }
