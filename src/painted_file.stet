@@ -3,6 +3,7 @@
 // Terrains and decorations are saved by name, so that another season's tileset can draw the map.
 import json { Json }
 import ./grid { Grid, Point }
+import ./json_layout
 import ./mistake { Mistake }
 import ./painted { Override, PaintedMap, Reason }
 import ./tileset { Terrain, Tile, Tileset }
@@ -24,13 +25,7 @@ data SavedMap {
 
 SavedMap is Json { is_saved = true }
 
-// Gives each item its own line, so that a map is easy to read and to compare.
-fn list_by_lines<T: Json>(items: [T]) -> Text {
-  if items.is_empty() { return "[]" }
-  "[\n    " + items.map(item => json.encode(item)).join(",\n    ") + "\n  ]"
-}
-
-pub fn write(tiles: Tileset, painted: PaintedMap) -> Text {
+fn SavedMap.new(tiles: Tileset, painted: PaintedMap) -> SavedMap {
   decorations =
     painted.decorations.map((cell, name) => { SavedDecoration { x: cell.x, y: cell.y, name } })
 
@@ -38,17 +33,17 @@ pub fn write(tiles: Tileset, painted: PaintedMap) -> Text {
     SavedOverride { x: cell.x, y: cell.y, tile: kept.tile, reason: kept.reason }
   })
 
-  """
-    \{
-      "format": {json.quote(format_name)},
-      "terrains": {json.encode(tiles.terrains)},
-      "corners": {list_by_lines(painted.terrain.rows)},
-      "decorations": {list_by_lines(decorations)},
-      "overrides": {list_by_lines(overrides)}
-    }
-
-    """
+  corners = painted.terrain.rows.map(row => row.map(terrain => Int(terrain)))
+  SavedMap { format: format_name, terrains: tiles.terrains, corners, decorations, overrides }
 }
+
+fn SavedMap.text(self) -> Text {
+  claim json.means(result, self)
+
+  json_layout.by_lines(json.encode(self)) + "\n"
+}
+
+pub fn write(tiles: Tileset, painted: PaintedMap) -> Text { SavedMap(tiles, painted).text() }
 
 pub fn is_converted_map(contents: [u8]) -> Bool {
   heading = json.decode<Heading>(contents) catch _ { return false }
