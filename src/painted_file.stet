@@ -1,11 +1,14 @@
 // Reads and writes a converted map as JSON.
 //
 // Terrains and decorations are saved by name, so that another season's tileset can draw the map.
+part proofs/painted_file
+
 import json { Json }
 import ./grid { Grid, Point }
 import ./json_layout
 import ./mistake { Mistake }
 import ./painted { Override, PaintedMap, Reason }
+import ./promises
 import ./tileset { Terrain, Tile, Tileset }
 
 const format_name = "terrain-map/1"
@@ -25,7 +28,43 @@ data SavedMap {
 
 SavedMap is Json { is_saved = true }
 
+spec fn SavedMap.has_terrain(self, terrain: Grid<Terrain>) -> Bool {
+  @corners.size == terrain.height and every y, row in @corners {
+    row.size == terrain.width and every x, index in row { index == terrain.rows[y][x] }
+  }
+}
+
+spec fn SavedMap.has_decorations(self, decorations: Map<Point, Text>) -> Bool {
+  @decorations.size == decorations.size and every i, entry in decorations.entry_list() {
+    @decorations[i] == SavedDecoration { x: entry.key.x, y: entry.key.y, name: entry.value }
+  }
+}
+
+spec fn SavedMap.has_overrides(self, overrides: Map<Point, Override>) -> Bool {
+  @overrides.size == overrides.size and every i, entry in overrides.entry_list() {
+    (cell, kept) = (entry.key, entry.value)
+    @overrides[i] == SavedOverride { x: cell.x, y: cell.y, tile: kept.tile, reason: kept.reason }
+  }
+}
+
+spec fn SavedMap.describes(self, tiles: Tileset, painted: PaintedMap) -> Bool {
+  @format == format_name
+    and @terrains == tiles.terrains
+    and @has_terrain(painted.terrain)
+    and @has_decorations(painted.decorations)
+    and @has_overrides(painted.overrides)
+}
+
+// Whether a file's contents are JSON that describes this map.
+pub spec fn holds(contents: [u8], tiles: Tileset, painted: PaintedMap) -> Bool {
+  any saved: SavedMap {
+    json.means(contents, saved) and saved.describes(tiles, painted)
+  }
+}
+
 fn SavedMap.new(tiles: Tileset, painted: PaintedMap) -> SavedMap {
+  claim result.describes(tiles, painted)
+
   decorations =
     painted.decorations.map((cell, name) => { SavedDecoration { x: cell.x, y: cell.y, name } })
 
@@ -43,7 +82,11 @@ fn SavedMap.text(self) -> Text {
   json_layout.by_lines(json.encode(self)) + "\n"
 }
 
-pub fn write(tiles: Tileset, painted: PaintedMap) -> Text { SavedMap(tiles, painted).text() }
+pub fn write(tiles: Tileset, painted: PaintedMap) -> Text {
+  claim holds(result, tiles, painted)
+
+  SavedMap(tiles, painted).text()
+}
 
 pub fn is_converted_map(contents: [u8]) -> Bool {
   heading = json.decode<Heading>(contents) catch _ { return false }
@@ -51,12 +94,23 @@ pub fn is_converted_map(contents: [u8]) -> Bool {
 }
 
 // The tileset only needs the terrains that the map uses, and may list them in any order.
-fn SavedMap.terrain(self, tiles: Tileset) -> Grid<Terrain> {
-  rows = @corners.map(row => row.map(index => {
+fn SavedMap.terrain_row(self, tiles: Tileset, row: [Int]) -> List<Terrain> {
+  claim if @terrains == tiles.terrains and every index in row { 0 <= index < @terrains.size } {
+    succeeds and result.size == row.size and every x, index in row { result[x] == index }
+  }
+
+  row.map(index => {
     name = @terrains.get(index) else fail Mistake { message: "there's no terrain number {index}" }
     tiles.terrain_named(name) else fail Mistake { message: "the tileset has no \"{name}\" terrain" }
-  }))
+  })
+}
 
+fn SavedMap.terrain(self, tiles: Tileset) -> Grid<Terrain> {
+  claim if @terrains == tiles.terrains and @has_valid_corners() {
+    succeeds and @has_terrain(result)
+  }
+
+  rows = @corners.map(row => @terrain_row(tiles, row))
   if grid.from_rows(rows) is some(terrain) and terrain.width >= 2 and terrain.height >= 2 {
     return terrain
   }
@@ -74,24 +128,60 @@ fn check_cell(painted: PaintedMap, cell: Point, is_taken: Bool, what: Str) {
   }
 }
 
-pub fn parse(tiles: Tileset, text: Str) -> PaintedMap {
-  saved = json.decode<SavedMap>(text) catch e {
-    fail Mistake { message: "can't be read as a converted map: {e}" }
+fn SavedMap.restore(self, tiles: Tileset) -> PaintedMap {
+  claim every original: PaintedMap {
+    if @describes(tiles, original) and promises.is_well_formed(tiles, original) {
+      succeeds and result == original
+    }
   }
 
-  if saved.format != format_name { fail Mistake { message: "the format isn't {format_name}" } }
-  var painted = PaintedMap { terrain: saved.terrain(tiles) }
-  for decoration in saved.decorations {
+  prove every original: PaintedMap {
+    if @describes(tiles, original) and promises.is_well_formed(tiles, original) {
+      @has_valid_corners()
+    }
+  } by {
+    saved_corners_are_valid(self, tiles, original)
+  }
+
+  if @format != format_name { fail Mistake { message: "the format isn't {format_name}" } }
+  var painted = PaintedMap { terrain: @terrain(tiles) }
+  for i, decoration in @decorations {
+    invariant every original: PaintedMap {
+      if @describes(tiles, original) {
+        painted.decorations.entry_list() == original.decorations.entry_list()[..i]
+      }
+    }
+
     cell = Point { x: decoration.x, y: decoration.y }
     check_cell(painted, cell, painted.decorations.has(cell), "decoration")
     painted.decorations[cell] = decoration.name
   }
 
-  for kept in saved.overrides {
+  for i, kept in @overrides {
+    invariant every original: PaintedMap {
+      if @describes(tiles, original) {
+        painted.overrides.entry_list() == original.overrides.entry_list()[..i]
+      }
+    }
+
     cell = Point { x: kept.x, y: kept.y }
     check_cell(painted, cell, painted.overrides.has(cell), "override")
     painted.overrides[cell] = Override { tile: kept.tile, reason: kept.reason }
   }
 
   painted
+}
+
+pub fn parse(tiles: Tileset, text: Str) -> PaintedMap {
+  claim every original: PaintedMap {
+    if holds(text, tiles, original) and promises.is_well_formed(tiles, original) {
+      succeeds and result == original
+    }
+  }
+
+  saved = json.decode<SavedMap>(text) catch e {
+    fail Mistake { message: "can't be read as a converted map: {e}" }
+  }
+
+  saved.restore(tiles)
 }

@@ -119,3 +119,12 @@ pub spec fn lifts_every_decoration(
       and if painted.overrides.get(cell) is some(kept) { not tiles.decorations.has(kept.tile) }
   }
 }
+
+// What a map needs if it's to be read back from its file.
+pub spec fn is_well_formed(tiles: Tileset, painted: PaintedMap) -> Bool {
+  painted.width() > 0
+    and painted.height() > 0
+    and has_only_listed_terrains(tiles, painted.terrain)
+    and (every cell, _ in painted.decorations { painted.has(cell) })
+    and every cell, _ in painted.overrides { painted.has(cell) }
+}
