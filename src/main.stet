@@ -4,7 +4,7 @@ import io
 import system
 import ./convert { convert }
 import ./mistake { Mistake }
-import ./painted { NoTile }
+import ./painted { NoTile, PaintedMap }
 import ./painted_file
 import ./placed_file
 import ./report
@@ -14,6 +14,14 @@ import ./tileset_file
 
 // Every write goes through the check that protects existing files.
 claim never uses files except [files.read, saving.save_map]
+claim never uses saving.save_map except [convert_file]
+
+// A save is only forced if the command line says so.
+claim before saving.save_map(_, _, _, force) {
+  any cli.read<Command>(_, _, _, _, _) returned command {
+    command is :convert(_, options) and options.force == force
+  }
+}
 
 // Converts hand-tiled maps into terrain for an editor that chooses its own edge tiles.
 type Command =
@@ -72,6 +80,17 @@ fn check_names_differ(maps: [cli.File]) {
 }
 
 fn convert_file(tiles: Tileset, map: cli.File, options: ConvertOptions) {
+  // What's saved is the conversion of the map that was read, and success means that it was saved.
+  claim before saving.save_map(_, _, contents, _) {
+    last placed_file.parse(_) returned placed
+      and last convert(used, converted) returned painted
+      and identical(used, tiles)
+      and converted == placed
+      and painted_file.holds(contents, tiles, painted)
+  }
+
+  claim if succeeds { saving.save_map returned _ }
+
   painted = convert(tiles, load(map, placed_file.parse))
   contents = painted_file.write(tiles, painted)
   saving.save_map(options.out.path(), output_name(map), contents, options.force)
@@ -99,6 +118,15 @@ fn show_file(map: cli.File, options: ReadOptions) {
 }
 
 fn redraw_file(map: cli.File, options: ReadOptions) {
+  // What's printed is the drawing of the map that was read.
+  claim if succeeds {
+    last painted_file.parse(tiles, _) returned painted
+      and last PaintedMap.redraw(drawn, used) returned placed
+      and identical(drawn, painted)
+      and identical(used, tiles)
+      and io.printed() == placed_file.write(placed).bytes
+  }
+
   tiles = load(options.tiles, tileset_file.parse)
   painted = load(map, text => painted_file.parse(tiles, text))
   placed = painted.redraw(tiles) catch NoTile(gap) {

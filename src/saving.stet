@@ -37,6 +37,11 @@ fn replacement(existing: [u8]?, contents: [u8], force: Bool) -> List<u8> {
 }
 
 pub fn save_map(folder: Path, name: Str, contents: [u8], force: Bool) {
+  claim never uses files except [io.make_folders, io.update]
+  claim io.update.calls.size <= 1
+  claim before replacement(_, offered, is_forced) { offered == contents and is_forced == force }
+  claim if succeeds { io.update returned _ }
+
   io.make_folders(folder)
   path: Path = "{folder}/{name}"
   io.update(path, existing => replacement(existing, contents, force)) catch Mistake(mistake) {
