@@ -1,12 +1,33 @@
 // Reads and writes a hand-tiled map, which is a CSV file with a tile number for each cell.
+part proofs/placed_file
+
 import ./grid { Grid }
 import ./mistake { Mistake }
 import ./tileset { Tile }
 
+spec fn row_text(row: [Tile]) -> [u8] {
+  last = row.last() else return []
+  if row.size == 1 {
+    signed_decimal(last)
+  } else {
+    row_text(row[..row.size - 1]) + [','] + signed_decimal(last)
+  }
+}
+
+// A map in its plainest form, with no spaces or blank lines.
+pub spec fn plain_csv(rows: [List<Tile>]) -> [u8] { rows.flat_map(row => row_text(row) + ['\n']) }
+
 // A row may end with a comma, as it does in the CSV inside a Tiled map.
 fn parse_row(line_number: Int, line: Str) -> List<Tile> {
+  claim every tiles: List<Tile> {
+    if has_fields(line, tiles) { succeeds and result == tiles }
+  }
+
   var row = List<Tile>()
   for field in line.trim().trim_suffix(",").split(',') {
+    invariant row.size <= fields_of(line).size and _rest.remaining() == fields_of(line)[row.size..]
+    invariant every x, tile in row { parsed_int(fields_of(line)[x].trim()) == tile }
+
     tile = field.trim().to_int()
       else fail Mistake.on_line(line_number, "field {row.size + 1} isn't a tile number")
 
@@ -18,9 +39,27 @@ fn parse_row(line_number: Int, line: Str) -> List<Tile> {
 
 pub fn parse(text: Str) -> Grid<Tile> {
   claim if succeeds { result.width > 0 and result.height > 0 }
+  claim every placed: Grid<Tile> {
+    if placed.width > 0 and placed.height > 0 and text == plain_csv(placed.rows) {
+      succeeds and result == placed
+    }
+  }
+
+  lines = text.trim_prefix("\u{feff}").lines()
+  prove every placed: Grid<Tile> {
+    if placed.width > 0 and placed.height > 0 and text == plain_csv(placed.rows) {
+      has_rows(lines, placed)
+    }
+  } by {
+    plain_csv_has_rows(text, placed)
+  }
 
   var rows = List<List<Tile>>()
-  for index, line in text.trim_prefix("\u{feff}").lines() {
+  for index, line in lines {
+    invariant every placed: Grid<Tile> {
+      if has_rows(lines, placed) { rows == placed.rows[..index] }
+    }
+
     if line.is_blank() { continue }
     row = parse_row(index + 1, line)
     if rows.first() is some(first) and row.size != first.size {
@@ -34,9 +73,15 @@ pub fn parse(text: Str) -> Grid<Tile> {
 }
 
 pub fn write(placed: Grid<Tile>) -> Text {
+  claim result == plain_csv(placed.rows)
+
   var text = ""
-  for row in placed.rows {
+  for y, row in placed.rows {
+    invariant text == plain_csv(placed.rows[..y])
+
     for x, tile in row {
+      invariant text == plain_csv(placed.rows[..y]) + row_text(row[..x])
+
       if x > 0 { text.push(',') }
       text.add_int(tile)
     }

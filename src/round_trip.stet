@@ -2,17 +2,28 @@
 import ./convert { convert }
 import ./grid { Grid, Point }
 import ./painted_file
+import ./placed_file { plain_csv }
 import ./tileset { Tile, Tileset }
 
 // Takes the steps of the `convert` command, and then those of `redraw`, without the disk.
-pub fn save_and_redraw(tiles: Tileset, placed: Grid<Tile>) -> Grid<Tile> {
-  require placed.width > 0 and placed.height > 0
-  claim succeeds and result == placed
+pub fn convert_and_redraw(tiles: Tileset, csv: Str) -> Text {
+  // Any map that can be read comes back with the same tiles.
+  claim if placed_file.parse(csv) returns original {
+    succeeds and result == plain_csv(original.rows)
+  }
 
+  // One that's in plain CSV is always read, and comes back byte for byte.
+  claim every original: Grid<Tile> {
+    if original.width > 0 and original.height > 0 and csv == plain_csv(original.rows) {
+      succeeds and result == csv
+    }
+  }
+
+  placed = placed_file.parse(csv)
   contents = painted_file.write(tiles, convert(tiles, placed))
   redrawn = painted_file.parse(tiles, contents).redraw(tiles)
   proof same_cells_are_equal(redrawn, placed)
-  redrawn
+  placed_file.write(redrawn)
 }
 
 spec fn have_same_cells(a: Grid<Tile>, b: Grid<Tile>) -> Bool {
