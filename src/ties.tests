@@ -1,6 +1,9 @@
 import ./convert { convert }
 import ./painted { PaintedMap }
+import ./placed_file
 import ./samples { SmallMap, map_of, summer }
+import ./tileset_file
+import ./worlds { Recipe }
 
 // Draws an x for each override, with a slash between rows.
 fn overridden(rows: Str) -> Text {
@@ -43,9 +46,7 @@ fn corners_in_use(tiles: Tileset, placed: Grid<Tile>, painted: PaintedMap) -> Se
   in_use
 }
 
-test "no tie could have saved an override without costing another" (sample: SmallMap) {
-  tiles = summer()
-  placed = sample.placed()
+fn check_no_tie_is_wasted(tiles: Tileset, placed: Grid<Tile>) {
   painted = convert(tiles, placed)
   in_use = corners_in_use(tiles, placed, painted)
   for cell, kept in painted.overrides {
@@ -60,4 +61,13 @@ test "no tie could have saved an override without costing another" (sample: Smal
 
     expect is_blocked
   }
+}
+
+test "no tie could have saved an override without costing another" (sample: SmallMap) {
+  check_no_tie_is_wasted(summer(), sample.placed())
+}
+
+test "no tie is wasted on larger maps, with other tilesets" (recipe: Recipe) {
+  world = recipe.world()
+  check_no_tie_is_wasted(tileset_file.parse(world.tileset_text()), placed_file.parse(world.csv()))
 }

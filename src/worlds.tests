@@ -1,0 +1,144 @@
+// Generated tilesets and maps, and a slow model of what they show. This calls none of the program's
+// code, so that a slip there can't hide in the model too.
+import random { Rng }
+
+type Side = Int where 1 <= it <= 24
+type TerrainCount = Int where 1 <= it <= 6
+type GroundCount = Int where 0 <= it <= 40
+type Percent = Int where 0 <= it <= 100
+
+pub data Recipe {
+  seed: u64,
+  width: Side,
+  height: Side,
+  terrains: TerrainCount,
+  grounds: GroundCount,
+  strays: Percent,  // tiles that ignore their neighbors
+  holes: Percent,   // tiles with no corners
+}
+
+// `corners` are top left, top right, bottom left and bottom right.
+pub data Ground { tile: Int, corners: List<Text> }
+pub data Ornament { tile: Int, name: Text, ground: Int? }
+
+pub data World {
+  terrains: List<Text>,
+  grounds: List<Ground> = [],
+  ornaments: List<Ornament> = [],
+  rows: List<List<Int>> = [],
+}
+
+// Most of these would confuse a careless reader or writer.
+const names: List<Text> = ["grass", "Grass", "ground", "pré", `a\`, `"},{`, "[:]", "7", "\u{1}"]
+
+// Distinct tile numbers, in no order.
+fn shuffled_numbers(edit rng: Rng, count: Size) -> List<Int> {
+  var numbers = List.filled_by(count, index => index - 2)
+  numbers.extend([Int.min_value(), Int.max_value(), 3221225473, 9007199254740993])
+  rng.shuffle(edit numbers)
+  numbers
+}
+
+fn pick<T: Copy>(edit rng: Rng, items: [T]) -> T { items[rng.below(items.size)] }
+
+fn Recipe.tileset(self, edit rng: Rng) -> World {
+  var world = World { terrains: rng.sample(names, @terrains) }
+  numbers = shuffled_numbers(edit rng, @grounds * 3 + 1)
+  for index in 0..@grounds {
+    tile = numbers[index * 3]
+    corners = List.filled_by(4, _ => pick(edit rng, world.terrains))
+    world.grounds.push(Ground { tile, corners })
+    for offset, name in rng.sample(names, rng.below(3)) {
+      world.ornaments.push(Ornament { tile: numbers[index * 3 + 1 + offset], name, ground: tile })
+    }
+  }
+
+  world.ornaments.push(Ornament { tile: numbers[@grounds * 3], name: "house", ground: none })
+  world
+}
+
+// Whether a tile's corners match those of the tiles to its left and above it.
+fn World.fits(self, own: [Text], left: Int?, above: Int?) -> Bool {
+  if @corners_of(left) is some(other) and (other[1] != own[0] or other[3] != own[2]) {
+    return false
+  }
+
+  @corners_of(above) is not some(other) or (other[2] == own[0] and other[3] == own[1])
+}
+
+fn Recipe.next_tile(self, edit rng: Rng, world: World, left: Int?, above: Int?) -> Int {
+  if world.grounds.is_empty() or rng.below(100) < @holes {
+    return pick(edit rng, [-1, 999, world.ornaments[world.ornaments.size - 1].tile])
+  }
+
+  fitting = world.grounds.filter(ground => world.fits(ground.corners, left, above))
+  is_stray = fitting.is_empty() or rng.below(100) < @strays
+  ground = pick(edit rng, if is_stray { world.grounds } else { fitting }).tile
+  decorated = world.ornaments.filter(ornament => ornament.ground == ground)
+  if decorated.is_empty() or rng.chance(0.7) { ground } else { pick(edit rng, decorated).tile }
+}
+
+pub fn Recipe.world(self) -> World {
+  var rng = random.new(@seed)
+  var world = @tileset(edit rng)
+  for _ in 0..@height {
+    var row = List<Int>()
+    for x in 0..@width {
+      row.push(@next_tile(edit rng, world, row.last(), world.rows.last().map(above => above[x])))
+    }
+
+    world.rows.push(row)
+  }
+
+  world
+}
+
+// Half of the decorations come before their ground tiles.
+pub fn World.tileset_text(self) -> Text {
+  grounds = @grounds.map(ground => "{ground.tile} ground {ground.corners.join(" ")}\n")
+  ornaments = @ornaments.map(ornament => {
+    on = ornament.ground.map(ground => " on {ground}") else ""
+    "{ornament.tile} decoration {ornament.name}{on}\n"
+  })
+
+  half = ornaments.size / 2
+  "terrains {@terrains.join(" ")}\n"
+    + ornaments[..half].join("")
+    + grounds.join("")
+    + ornaments[half..].join("")
+}
+
+pub fn World.csv(self) -> Text {
+  @rows.map(row => row.map(tile => "{tile}").join(",") + "\n").join("")
+}
+
+pub fn World.corners_of(self, tile: Int?) -> read List<Text>? {
+  under = @ornaments.first_where(ornament => ornament.tile == tile)?.ground
+  (try @grounds.first_where(ground => ground.tile == tile or ground.tile == under)).corners
+}
+
+// The terrains that are shown at each (x, y) that has any.
+pub fn World.ballots(self) -> Map<(Int, Int), List<Text>> {
+  var ballots = Map<(Int, Int), List<Text>>()
+  for y, row in @rows {
+    for x, tile in row {
+      shown = @corners_of(tile) else continue
+      for index, name in shown {
+        ballots.get_or_insert((x + index % 2, y + index / 2), []).push(name)
+      }
+    }
+  }
+
+  ballots
+}
+
+pub fn World.first_fitting(self, corners: [Text]) -> Int? {
+  @grounds.first_where(ground => ground.corners == corners)?.tile
+}
+
+pub fn World.draw(self, ground: Int?, decoration: Str?) -> Int? {
+  name = decoration else return ground
+  @ornaments.first_where(ornament => {
+    ornament.name == name and (ornament.ground is none or ornament.ground == ground)
+  })?.tile
+}
