@@ -20,10 +20,6 @@ fn known_corners(corners: Grid<Terrain?>) -> Deque<Point> {
 
   var known = Deque<Point>()
   for y, row in corners.rows {
-    invariant every corner: Point {
-      known.items().has(corner) == (is_known(corners, corner) and corner.y < y)
-    }
-
     for x, terrain in row {
       invariant every corner: Point {
         known.items().has(corner) == (is_known(corners, corner) and (corner.y, corner.x) < (y, x))
@@ -63,8 +59,10 @@ fn fill_gaps(take corners: Grid<Terrain?>) -> Grid<Terrain> {
   var frontier = known_corners(corners)
   loop {
     invariant only_gaps_differ(old corners, corners)
+
+    // What's filled so far is right, and no gap can be reached except through the frontier.
     invariant is_filled_from_nearest(old corners, corners, sources)
-    invariant surrounds_gaps(corners, frontier.items(), none)
+      and surrounds_gaps(corners, frontier.items(), none)
     invariant every waiting in frontier.items() { is_known(corners, waiting) }
     invariant is_shallowest_first(sources, frontier.items())
 
@@ -73,7 +71,6 @@ fn fill_gaps(take corners: Grid<Terrain?>) -> Grid<Terrain> {
     spec level = depth(sources, corner)
     neighbors = [corner.moved(0, -1), corner.moved(-1, 0), corner.moved(1, 0), corner.moved(0, 1)]
     for index, next in neighbors {
-      invariant only_gaps_differ(old corners, corners)
       invariant is_filled_from_nearest(old corners, corners, sources)
       invariant surrounds_gaps(corners, frontier.items(), corner)
       invariant every waiting in frontier.items() {

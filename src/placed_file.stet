@@ -77,8 +77,6 @@ pub fn write(placed: Grid<Tile>) -> Text {
 
   var text = ""
   for y, row in placed.rows {
-    invariant text == plain_csv(placed.rows[..y])
-
     for x, tile in row {
       invariant text == plain_csv(placed.rows[..y]) + row_text(row[..x])
 

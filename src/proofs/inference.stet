@@ -74,13 +74,7 @@ proof fn gap_is_beyond_frontier(
     Point { x: gap.x, y: if gap.y < known.y { gap.y + 1 } else { gap.y - 1 } }
   }
 
-  prove closer.steps_to(gap) == 1 and closer.steps_to(known) < gap.steps_to(known)
-  if is_gap(corners, closer) {
-    gap_is_beyond_frontier(corners, waiting, closer, known)
-  } else {
-    prove is_known(corners, closer)
-    prove waiting.has(closer)
-  }
+  if is_gap(corners, closer) { gap_is_beyond_frontier(corners, waiting, closer, known) }
 }
 
 proof fn gaps_are_beyond_frontier(corners: Grid<Terrain?>, waiting: [Point]) {

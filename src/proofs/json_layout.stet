@@ -67,8 +67,6 @@ proof fn token_is_copied(text: [u8], spaced: [u8], positions: [Int], from: Int, 
   claim grammar.is_copied(text, from, to, spaced, positions[from] - from)
   decreases to
 
-  prove is_moved(text, spaced, positions, to - 1)
-
   if to > from + 1 { token_is_copied(text, spaced, positions, from, to - 1) }
 }
 
@@ -81,30 +79,6 @@ proof fn plain_bytes_keep_place(text: [u8], from: Int, to: Int) {
   if to > from { plain_bytes_keep_place(text, from, to - 1) }
 }
 
-proof fn hex_escape_stays_in_string(text: [u8], from: Int) {
-  require place_at(text, from) is :in_string, byte_at(text, from) == '\\'
-  require grammar.hex4_value(text, from + 2) >= 0
-  claim every at in from..from + 6 { place_at(text, at) is not :outside }
-  claim place_at(text, from + 6) is :in_string
-
-  prove place_at(text, from + 1) is :after_backslash
-  prove place_at(text, from + 2) is :in_string
-
-  plain_bytes_keep_place(text, from + 2, from + 6)
-}
-
-proof fn char_stays_in_string(text: [u8], from: Int) {
-  require place_at(text, from) is :in_string, grammar.string_continues(text, from)
-
-  spec to = from + grammar.char_width(text, from)
-  claim every at in from..to { place_at(text, at) is not :outside }
-  claim place_at(text, to) is :in_string
-
-  prove place_at(text, from + 1) is not :outside
-  if to >= from + 6 { hex_escape_stays_in_string(text, from) }
-  if to == from + 12 { hex_escape_stays_in_string(text, from + 6) }
-}
-
 // `place_after` agrees with the grammar about where a string ends.
 proof fn string_is_followed(text: [u8], from: Int) {
   require place_at(text, from) is :in_string, string_end(text, from) >= 0
@@ -113,7 +87,6 @@ proof fn string_is_followed(text: [u8], from: Int) {
   decreases text.size - from
 
   if grammar.string_continues(text, from) {
-    char_stays_in_string(text, from)
     string_is_followed(text, from + grammar.char_width(text, from))
   }
 }
@@ -151,8 +124,6 @@ proof fn word_is_plain(text: [u8], from: Int) {
 
   prove every start in 0..=text.size {
     every at in start..grammar.skip_digits(text, start) { '0' <= byte_at(text, at) <= '9' }
-  } by {
-    grammar.skipped_are_digits(text, start)
   }
 }
 
@@ -165,12 +136,10 @@ proof fn same_word(text: [u8], spaced: [u8], positions: [Int], at: Int) {
   word_is_plain(text, at)
   plain_bytes_keep_place(text, at, end)
   token_is_copied(text, spaced, positions, at, end)
-  prove is_moved(text, spaced, positions, end)
 
   // What follows a number is a space or the byte that followed it before, so it can't go on.
   copied_to = if positions[end] == end_before(positions, end) { end + 1 } else { end }
   grammar.copied_value_ends_alike(text, at, copied_to, spaced, positions[at] - at)
-  prove byte_at(spaced, positions[at]) == byte_at(text, at)
   prove spaced[positions[at]..end_before(positions, end)] == text[at..end]
 }
 
@@ -179,8 +148,6 @@ proof fn same_value(text: [u8], spaced: [u8], positions: [Int], at: Int) {
   require value_end(text, at) >= 0
   claim is_same_value(text, spaced, positions, at)
   decreases 2 * (text.size - at)
-
-  prove is_moved(text, spaced, positions, at)
 
   if grammar.opens_container(text, at) {
     same_next_token(text, spaced, positions, at + 1)
@@ -203,7 +170,6 @@ proof fn same_name(text: [u8], spaced: [u8], positions: [Int], at: Int) {
   claim grammar.member_value_start(spaced, positions[at], '}') == positions[start]
   claim grammar.string_rest(spaced, positions[at] + 1) == grammar.string_rest(text, at + 1)
 
-  prove is_moved(text, spaced, positions, at)
   same_string(text, spaced, positions, at)
   same_next_token(text, spaced, positions, string_end(text, at + 1))
   same_next_token(text, spaced, positions, skip_space(text, string_end(text, at + 1)) + 1)
@@ -240,12 +206,7 @@ proof fn same_items(text: [u8], spaced: [u8], positions: [Int], at: Int, close: 
 
 proof fn spacing_keeps_value(text: [u8], spaced: [u8], positions: [Int]) {
   require is_spaced(text, spaced, positions)
-  claim if meaning.value_of(text) is not none {
-    meaning.value_of(spaced) == meaning.value_of(text)
-  } by {
-    unfold meaning.value_after(text, 0)
-    unfold meaning.value_after(spaced, 0)
-  }
+  claim if meaning.value_of(text) is not none { meaning.value_of(spaced) == meaning.value_of(text) }
 
   start = skip_space(text, 0)
   if value_end(text, start) >= 0 {

@@ -18,14 +18,6 @@ spec fn has_rows(lines: [[u8]], placed: Grid<Tile>) -> Bool {
     and every y, row in placed.rows { starts_with_number(lines[y]) and has_fields(lines[y], row) }
 }
 
-proof fn number_is_plain(tile: Tile) {
-  spec text = signed_decimal(tile)
-  claim text.size > 0 and every byte in text { byte is '-' | '0'..='9' }
-  claim parsed_int(text.trim()) == tile
-
-  int_reads_back(tile, 0)
-}
-
 proof fn row_text_is_plain(row: [Tile]) {
   spec text = row_text(row)
 
@@ -37,10 +29,7 @@ proof fn row_text_is_plain(row: [Tile]) {
 
   decreases row.size
 
-  (earlier, last) = (row[..row.size - 1], row[row.size - 1])
-  number_is_plain(last)
-  parts_join(row_text(earlier), ',', signed_decimal(last))
-  if row.size > 1 { row_text_is_plain(earlier) }
+  if row.size > 1 { row_text_is_plain(row[..row.size - 1]) }
 }
 
 proof fn row_text_has_fields(row: [Tile]) {
@@ -48,11 +37,7 @@ proof fn row_text_has_fields(row: [Tile]) {
   claim starts_with_number(row_text(row)) and has_fields(row_text(row), row)
 
   row_text_is_plain(row)
-  prove row_text(row).trim() == row_text(row)
-  prove fields_of(row_text(row)) == row_text(row).parts(',')
-  prove every tile in row { parsed_int(signed_decimal(tile).trim()) == tile } by {
-    number_is_plain(tile)
-  }
+  prove every tile in row { parsed_int(signed_decimal(tile).trim()) == tile }
 }
 
 proof fn plain_csv_has_lines(rows: [List<Tile>]) {
@@ -65,7 +50,6 @@ proof fn plain_csv_has_lines(rows: [List<Tile>]) {
     row_text_is_plain(first)
     plain_csv_has_lines(rows[1..])
     prove plain_csv(rows) == row_text(first) + ['\n'] + plain_csv(rows[1..])
-    prove plain_csv(rows).find_or_end('\n') == row_text(first).size
   }
 }
 
