@@ -89,6 +89,9 @@ pub fn write(tiles: Tileset, painted: PaintedMap) -> Text {
 }
 
 pub fn is_converted_map(contents: [u8]) -> Bool {
+  // No old map has a brace in it, so none is ever taken for a converted one.
+  claim if result { contents.has('{') }
+
   heading = json.decode<Heading>(contents) catch _ { return false }
   heading.format == format_name
 }

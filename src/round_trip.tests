@@ -44,7 +44,13 @@ test "a saved map redraws as the original, here and in the editor" (recipe: Reci
   world = recipe.world()
   expect convert_and_redraw(tileset_file.parse(world.tileset_text()), world.csv()) == world.csv()
   expect open_in_editor(world).draw(world) == world.rows.map(row => row.map(tile => some(tile)))
+}
+
+test "a saved map is recognized, and the files that it came from aren't" (recipe: Recipe) {
+  world = recipe.world()
   expect painted_file.is_converted_map(saved_text(world))
+  expect not painted_file.is_converted_map(world.csv())
+  expect not painted_file.is_converted_map(world.tileset_text())
 }
 
 test "each saved override is needed, and gives the right reason" (recipe: Recipe) {

@@ -44,7 +44,15 @@ pub fn save_map(folder: Path, name: Str, contents: [u8], force: Bool) {
 
   io.make_folders(folder)
   path: Path = "{folder}/{name}"
-  io.update(path, existing => replacement(existing, contents, force)) catch Mistake(mistake) {
+  io.update(path, existing => {
+    // This covers what `replacement` is given, and what's done with its answer.
+    claim if succeeds { result == contents }
+    claim if succeeds and existing is some(lost) and lost != contents {
+      force and is_converted_map(lost)
+    }
+
+    replacement(existing, contents, force)
+  }) catch Mistake(mistake) {
     fail mistake.in_file(path.display())
   }
 }
