@@ -12,16 +12,18 @@
   reskinned properly if they do. Terrain and decorations are reskinned either way.
 
 ## Rules that must always hold
-1. Redrawing a converted map with its overrides gives my original tile in every cell.
+1. Redrawing a converted map's saved file, with its overrides, gives my original tile in every cell.
 2. A corner on which all touching tiles agree always gets that terrain.
 3. Where tiles disagree, the corner gets a terrain that as many of them show as any other.
 4. No override is kept where the editor would choose the same tile anyway.
 5. Every decoration ends up on the decoration layer. None is invented, or left inside an override.
 6. Converting never overwrites my old maps, and only replaces a converted map if I ask it to.
+7. A corner with no votes gets the terrain of the nearest corner that has some.
 
 ## Other rules
 - Only ground tiles, and decorations that are on one, count as touching a corner.
 - If no corner of a map has a vote, they all get the first terrain.
+- If several corners are equally near one with no votes, it may get the terrain of any of them.
 - A flipped or rotated tile is just another tile number, and needs its own line in the tileset.
 - A map may have blank lines, spaces around its numbers and a comma after a row. An empty field, or
   rows of different widths, are refused.

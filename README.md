@@ -74,24 +74,53 @@ corners. Any decoration goes on top. An override has one of four reasons:
 
 Each tile votes for the terrain that it shows at a corner, and the most votes win. Ties are broken
 so as to leave few overrides, and otherwise go to the terrain that's listed first. A corner with no
-votes gets the terrain of the nearest corner that has some.
+votes gets the terrain of the nearest corner that has some, counting steps along rows and columns.
 
 ## What's proved, and what's tested
 
-These are proved of the conversion, for every tileset and map (src/promises.stet):
+**Proved of the conversion,** for every tileset and map (src/promises.stet):
 
 - Redrawing a converted map with its overrides gives the original tile in every cell.
 - A corner on which all touching tiles agree gets that terrain. Tiles with no corners don't count.
 - No corner gets a terrain that has fewer votes than another.
-- Every override differs from the editor's choice, and its cell would be drawn wrong without it.
+- A corner with no votes gets the terrain of a nearest corner that has some, or the first terrain if
+  none has.
+- No override is the first tile listed for its cell's corners, which is the one that `redraw`
+  chooses. Each override's cell would be drawn wrong without it.
 - The decoration layer has exactly the map's described decorations, and no override holds one.
 
-The decision to replace a file is proved too, and the compiler checks that nothing but the function
-that saves a map writes to a file.
+The claims about corners and overrides look up a tile's corners and the editor's choice for
+themselves, and not by the converter's code.
 
-The rest is only tested: reading and writing the three formats, recognizing a converted map,
-looking up a tile's corners, that the editor's choice is the *first* tile that fits, breaking ties,
-filling corners that have no votes, the reports, and saving during a crash or beside another run.
-Tie-breaking is greedy, so it doesn't always leave the fewest overrides possible.
+**Proved of the files** (src/round_trip.stet, src/painted_file.stet):
+
+- With the same tileset, a saved map is always accepted and reads back unchanged. So the rules above
+  hold of the file too, and redrawing it prints the tiles that were read from the old map.
+- An old map in the form that `redraw` prints is always accepted, and comes back byte for byte.
+
+**Proved of the commands** (src/main.stet, src/saving.stet):
+
+- `convert` saves the conversion of the map that it read, and `redraw` prints the drawing of the map
+  that it read.
+- A save only replaces a different file if you gave `--force` and that file is recognized as a
+  converted map. A file with no `{` in it, such as an old map, never is.
+- The compiler checks that nothing but the function that saves a map writes to a file.
+
+**Where the proofs stop.** They start from the tileset as it was parsed, and rely on the standard
+library's JSON. They're about runs that finish, so they don't rule out a crash or a hang: a few
+indexes and sums, and that the saved text is UTF-8, are checked at run time. They can't show that
+the real editor chooses the first tile, which is an open question in NOTES.md.
+
+**Only tested:**
+
+- Reading a tileset's description, including that its tiles stay in order.
+- Reading an old map with spaces, blank lines or other untidiness, and refusing damaged files.
+- Redrawing with another season's tileset.
+- That the JSON is as described above, an override's reason, and recognizing a converted map.
+- The reports, which paths are read and written, and saving during a crash or beside another run.
+- Which terrain wins a tie. That's greedy, so it doesn't always leave the fewest overrides possible.
+
+src/round_trip.tests compares saved maps with a model of the editor, on generated tilesets in no
+order of number and maps of up to 24 by 24. The scripts in test/ try up to a million cells.
 
 A map of 1,000 by 1,000 converts in under a second, or in about four if every corner is a tie.
