@@ -2,6 +2,10 @@ test "allows spaces, blank lines, a comma after a row and Windows line ends" {
   expect parse("\u{feff}1, 2,\r\n\r\n-1 ,3221225473\r\n").rows == [[1, 2], [-1, 3221225473]]
 }
 
+test "a carriage return by itself ends a row" {
+  expect parse(each("0,1,\r2,3,\r", "0,1\r2,3\r")).rows == [[0, 1], [2, 3]]
+}
+
 test "a mistake is reported with its line" {
   expect parse(" \n") fails Mistake { message: "the map is empty" }
   expect parse("1,2\n\n3") fails Mistake {

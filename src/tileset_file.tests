@@ -16,6 +16,11 @@ test "reads each kind of line, in any order, with comments and Windows line ends
   expect tiles.decorations.get(6) == Decoration { name: "house", ground: none }
 }
 
+test "a carriage return by itself ends a line, and its comment" {
+  tiles = parse("terrains a b # summer\r0 ground a a a a\r1 ground b b b b\r")
+  expect tiles.grounds.keys() == [0, 1]
+}
+
 test "a mistake is reported with its line" {
   expect complaint("# nothing") == "the tileset is empty"
   expect complaint("\nterrains") == `line 2: expected "terrains NAME..." first`
