@@ -1,3 +1,5 @@
+import ./worlds { Recipe, untidy }
+
 test "allows spaces, blank lines, a comma after a row and Windows line ends" {
   expect parse("\u{feff}1, 2,\r\n\r\n-1 ,3221225473\r\n").rows == [[1, 2], [-1, 3221225473]]
 }
@@ -22,4 +24,9 @@ type Side = Int where 1 <= it <= 4
 test "a map reads back as it was written" (width: Side, height: Side, tiles: [Tile; 16]) {
   placed = grid.filled_by(width, height, cell => tiles[cell.y * 4 + cell.x])
   expect parse(write(placed)) == placed
+}
+
+test "however a map is laid out, it's read as the rows that it shows" (recipe: Recipe, seed: u64) {
+  world = recipe.world()
+  expect parse(untidy(world.csv(), ",", ",", seed)).rows == world.rows
 }

@@ -1,3 +1,5 @@
+import ./worlds { Ground, Ornament, Recipe, untidy }
+
 fn complaint(text: Str) -> Text? {
   _ = parse(text) catch e { return e.message }
   none
@@ -41,3 +43,19 @@ test "a mistake is reported with its line" {
 const summer: Str = embed "../example/summer.tiles"
 
 expect parse(summer).grounds.size == 32
+
+test "however a tileset is laid out, it's read as what it describes" (recipe: Recipe, seed: u64) {
+  world = recipe.world()
+  tiles = parse(untidy(world.tileset_text(), " ", " # 7 decoration well", seed))
+  grounds = tiles.grounds.map((tile, corners) => {
+    Ground { tile, corners: corners.list().map(terrain => tiles.terrains[terrain]) }
+  })
+
+  ornaments = tiles.decorations.map((tile, shown) => {
+    Ornament { tile, name: shown.name, ground: shown.ground }
+  })
+
+  expect tiles.terrains == world.terrains
+  expect grounds == world.grounds
+  expect ornaments == world.ornaments
+}

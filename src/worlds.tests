@@ -112,6 +112,21 @@ pub fn World.csv(self) -> Text {
   @rows.map(row => row.map(tile => "{tile}").join(",") + "\n").join("")
 }
 
+// The same lines as another editor might save them: indented, among blank lines, with any kind of
+// line end, and some with `suffix` after them. Blanks are added around each `separator` too.
+pub fn untidy(text: Str, separator: Str, suffix: Str, seed: u64) -> Text {
+  var rng = random.new(seed)
+  var saved = copy pick(edit rng, ["", "\u{feff}"])
+  for line in text.lines() {
+    blank = pick(edit rng, ["", " ", "\t "])
+    saved.add(blank + line.replace(separator, blank + separator + blank))
+    saved.add(pick(edit rng, ["", suffix]))
+    for _ in 0..=rng.below(2) { saved.add(blank + pick(edit rng, ["\n", "\r\n", "\r"])) }
+  }
+
+  if rng.chance(0.5) { saved.trim_end() } else { saved }
+}
+
 pub fn World.corners_of(self, tile: Int?) -> read List<Text>? {
   under = @ornaments.first_where(ornament => ornament.tile == tile)?.ground
   (try @grounds.first_where(ground => ground.tile == tile or ground.tile == under)).corners
