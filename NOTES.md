@@ -25,6 +25,7 @@
 - If no corner of a map has a vote, they all get the first terrain.
 - If several corners are equally near one with no votes, it may get the terrain of any of them.
 - A flipped or rotated tile is just another tile number, and needs its own line in the tileset.
+- A line of a map or a tileset may end with LF, CR LF or CR.
 - A map may have blank lines, spaces around its numbers and a comma after a row. An empty field, or
   rows of different widths, are refused.
 - A tileset is refused if two tiles are the same decoration on the same ground, or if a decoration

@@ -2,6 +2,7 @@
 part proofs/placed_file
 
 import ./grid { Grid }
+import ./line_ends
 import ./mistake { Mistake }
 import ./tileset { Tile }
 
@@ -45,7 +46,8 @@ pub fn parse(text: Str) -> Grid<Tile> {
     }
   }
 
-  lines = text.trim_prefix("\u{feff}").lines()
+  unified = line_ends.as_line_feeds(text)
+  lines = unified.trim_prefix("\u{feff}").lines()
   prove every placed: Grid<Tile> {
     if placed.width > 0 and placed.height > 0 and text == plain_csv(placed.rows) {
       has_rows(lines, placed)

@@ -4,6 +4,7 @@
 //     12 ground grass grass water water   # top left, top right, bottom left, bottom right
 //     50 decoration reeds on 12
 //     60 decoration house
+import ./line_ends
 import ./mistake { Mistake }
 import ./tileset { Corners, Decoration, Refusal, Terrain, Tile, Tileset }
 
@@ -70,7 +71,8 @@ fn Line.refused(self, tile: Tile, refusal: Refusal) -> Mistake {
 }
 
 pub fn parse(text: Str) -> Tileset {
-  lines = split_lines(text)
+  unified = line_ends.as_line_feeds(text)
+  lines = split_lines(unified)
   heading = lines.first() else fail Mistake { message: "the tileset is empty" }
   var tiles = Tileset(heading.terrain_names())
 

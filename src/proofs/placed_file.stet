@@ -44,6 +44,7 @@ proof fn plain_csv_has_lines(rows: [List<Tile>]) {
   require every row in rows { row.size > 0 }
   claim plain_csv(rows).line_list() == rows.map(row => row_text(row))
   claim rows.is_empty() or starts_with_number(plain_csv(rows))
+  claim not plain_csv(rows).has('\r')
   decreases rows.size
 
   if rows.first() is some(first) {
@@ -56,6 +57,7 @@ proof fn plain_csv_has_lines(rows: [List<Tile>]) {
 proof fn plain_csv_has_rows(text: [u8], placed: Grid<Tile>) {
   require placed.width > 0, placed.height > 0, text == plain_csv(placed.rows)
   claim starts_with_number(text) and has_rows(text.line_list(), placed)
+  claim not text.has('\r')
 
   plain_csv_has_lines(placed.rows)
   prove every row in placed.rows {
