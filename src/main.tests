@@ -1,6 +1,7 @@
 // These tests run the real main on a simulated machine.
 import server/scenarios {
-  CommandResult, check_all_or_nothing, check_concurrent, read_file, run_command, write_file,
+  CommandResult, check_all_or_nothing, check_concurrent, read_file, run_command, start_command,
+  write_file,
 }
 import ./samples { lake_text, summer_text }
 
@@ -91,6 +92,18 @@ test "a bad map doesn't stop the others" with scenarios {
 
     expect read_file(lake_output) is not none
     expect read_file("new/bad.terrain.json") is none
+  })
+}
+
+test "every map is converted even if nobody reads the report" with scenarios {
+  with_tool(() => {
+    for name in ["b", "c"] { write_file("{name}.csv", "0\n") }
+    tool = start_command("convert lake.csv b.csv c.csv -t summer -o new")
+    tool.close_output()
+    exit_code = tool.wait_for_exit(1m)
+    expect ["lake", "b", "c"].all(name => read_file("new/{name}.terrain.json") is not none)
+    expect exit_code == 1
+    expect tool.stderr() == "terrain: standard output: closed\n"
   })
 }
 
