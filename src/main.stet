@@ -97,8 +97,15 @@ fn convert_file(tiles: Tileset, map: cli.File, options: ConvertOptions) {
   Console.print("{map.text()}: {report.summary(painted)}")
 }
 
-// One bad map doesn't stop the others.
 fn convert_files(maps: [cli.File], options: ConvertOptions) {
+  // Once it has begun, every map gets its turn, and success means that none of them failed.
+  claim if succeeds or convert_file called { convert_file.calls.size == maps.size }
+  claim if succeeds { convert_file never failed }
+
+  // Any other way of printing would end the program if its reader went away.
+  claim never uses Console except [io.write_stdout]
+  claim never uses Stdout except [io.write_stdout]
+
   check_names_differ(maps)
   tiles = load(options.tiles, tileset_file.parse)
   var failures = 0
