@@ -30,13 +30,15 @@ Build it with `stet build -o tmp/terrain`, and then:
 
     $ tmp/terrain redraw tmp/maps/lake.terrain.json --tiles example/summer.tiles | cmp - example/lake.csv
 
-- `convert` takes any number of maps, and carries on past a bad one. It only replaces a different
-  converted map with `--force`, and never replaces any other kind of file.
+- `convert` takes any number of maps, and carries on past a bad one, or if its report can't be
+  printed. It only replaces a different converted map with `--force`, and never replaces any other
+  kind of file.
 - `show` marks the overrides. A cell is (column, row), from (0, 0) at the top left.
 - `redraw` prints the tiles as CSV. Give it another season's tileset to reskin a map. Terrains and
   decorations are matched by name, but **overrides keep their tile numbers**.
 
-The exit code is 0 for success, 1 for a problem with a file, and 2 for a wrong command line.
+The exit code is 0 for success, 1 for a problem with a file or the output, and 2 for a wrong command
+line. `show` and `redraw` stop quietly with 141 if their reader goes away, as with `| head`.
 
 ## Files
 
@@ -102,6 +104,8 @@ themselves, and not by the converter's code.
 
 - `convert` saves the conversion of the map that it read, and `redraw` prints the drawing of the map
   that it read.
+- Once `convert` has tried one map, it makes as many tries as there are maps, and only succeeds if
+  each was saved. The compiler checks that it only prints by a call that can't end the run.
 - A save only replaces a different file if you gave `--force` and that file is recognized as a
   converted map. A file with no `{` in it, such as an old map, never is.
 - The compiler checks that nothing but the function that saves a map writes to a file.

@@ -79,7 +79,8 @@ fn check_names_differ(maps: [cli.File]) {
   }
 }
 
-fn convert_file(tiles: Tileset, map: cli.File, options: ConvertOptions) {
+// Returns the map's summary.
+fn convert_file(tiles: Tileset, map: cli.File, options: ConvertOptions) -> Text {
   // What's saved is the conversion of the map that was read, and success means that it was saved.
   claim before saving.save_map(_, _, contents, _) {
     last placed_file.parse(_) returned placed
@@ -94,7 +95,7 @@ fn convert_file(tiles: Tileset, map: cli.File, options: ConvertOptions) {
   painted = convert(tiles, load(map, placed_file.parse))
   contents = painted_file.write(tiles, painted)
   saving.save_map(options.out.path(), output_name(map), contents, options.force)
-  Console.print("{map.text()}: {report.summary(painted)}")
+  report.summary(painted)
 }
 
 fn convert_files(maps: [cli.File], options: ConvertOptions) {
@@ -108,14 +109,22 @@ fn convert_files(maps: [cli.File], options: ConvertOptions) {
 
   check_names_differ(maps)
   tiles = load(options.tiles, tileset_file.parse)
-  var failures = 0
+  var failures = 0, lost_output: io.Error? = none
   for map in maps {
-    if attempt(() => convert_file(tiles, map, options)) != 0 { failures += 1 }
+    summary = convert_file(tiles, map, options) catch failure {
+      _ = attempt(() => fail failure)
+      failures += 1
+      continue
+    }
+
+    io.write_stdout("{map.text()}: {summary}\n") catch e { lost_output = e }
   }
 
   if failures > 0 {
     fail Mistake { message: "{failures.with_noun("map wasn't", "maps weren't")} converted" }
   }
+
+  if lost_output is some(e) { fail e }
 }
 
 fn show_file(map: cli.File, options: ReadOptions) {

@@ -103,7 +103,7 @@ test "every map is converted even if nobody reads the report" with scenarios {
     exit_code = tool.wait_for_exit(1m)
     expect ["lake", "b", "c"].all(name => read_file("new/{name}.terrain.json") is not none)
     expect exit_code == 1
-    expect tool.stderr() == "terrain: standard output: closed\n"
+    expect tool.stderr() == "terrain: standard output: it's closed\n"
   })
 }
 
