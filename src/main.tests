@@ -83,6 +83,21 @@ test "another tileset reskins a map, or says which tile it lacks" with scenarios
   })
 }
 
+test "a reskin names an override that its tileset lacks, and prints nothing" with scenarios {
+  with_tool(() => {
+    write_file("lake.csv", "0,40,-1,99")
+    expect run_command(convert_lake).exit_code == 0
+    redraw = "redraw {lake_output} -t winter"
+    winter = "terrains grass\n100 ground grass grass grass grass\n"
+    write_file("winter", winter + "140 ground grass grass grass grass\n")
+    expect run_command(redraw)
+      == failure("{lake_output}: cell (1, 0) keeps tile 40, which isn't ground in this tileset")
+
+    write_file("winter", winter + "40 ground grass grass grass grass\n")
+    expect run_command(redraw) == CommandResult { stdout: "100,40,-1,99\n" }
+  })
+}
+
 test "a bad map doesn't stop the others" with scenarios {
   with_tool(() => {
     expect run_command("convert bad.csv lake.csv -t summer --out new") == CommandResult {
