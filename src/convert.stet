@@ -51,6 +51,7 @@ pub fn convert(tiles: Tileset, placed: Grid<Tile>) -> PaintedMap {
   claim promises.has_only_listed_terrains(tiles, result.terrain)
   claim promises.needs_every_override(tiles, placed, result)
   claim promises.lifts_every_decoration(tiles, placed, result)
+  claim promises.marks_only_unknown_tiles(tiles, result)
   claim if placed.width > 0 and placed.height > 0 { promises.is_well_formed(tiles, result) }
 
   var painted = PaintedMap { terrain: infer_terrain(tiles, placed) }

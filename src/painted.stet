@@ -1,7 +1,7 @@
 // A map as the new editor keeps it, and how the editor draws it.
 import json { Json }
 import ./grid { Grid, Point }
-import ./promises { editors_choice }
+import ./promises { draws_only_own_tiles, editors_choice }
 import ./tileset { Corners, Terrain, Tile, Tileset }
 
 // Why a cell needs an override.
@@ -69,6 +69,7 @@ pub fn PaintedMap.redraw(self, tiles: Tileset) -> Grid<Tile> {
     any cell: Point { @has(cell) and @tile_at(tiles, cell) is none }
   }
 
+  claim if succeeds { draws_only_own_tiles(tiles, self, result) }
   claim if succeeds { result.width == @width() and result.height == @height() }
   claim if succeeds {
     every cell: Point {

@@ -120,6 +120,27 @@ pub spec fn lifts_every_decoration(
   }
 }
 
+// The cell's override, if it's marked as a tile that had no description when it was converted.
+spec fn unknown_tile_at(painted: PaintedMap, cell: Point) -> Tile? {
+  kept = try painted.overrides.get(cell)
+  if kept.reason is :empty | :undescribed { kept.tile } else { none }
+}
+
+pub spec fn marks_only_unknown_tiles(tiles: Tileset, painted: PaintedMap) -> Bool {
+  every cell: Point {
+    if unknown_tile_at(painted, cell) is some(tile) { not tiles.describes(tile) }
+  }
+}
+
+// No tile of the old season is left in a drawing, unless this tileset has it too.
+pub spec fn draws_only_own_tiles(tiles: Tileset, painted: PaintedMap, drawn: Grid<Tile>) -> Bool {
+  every cell: Point {
+    if drawn.has(cell) {
+      tiles.describes(drawn.at(cell)) or unknown_tile_at(painted, cell) == drawn.at(cell)
+    }
+  }
+}
+
 // What a map needs if it's to be read back from its file.
 pub spec fn is_well_formed(tiles: Tileset, painted: PaintedMap) -> Bool {
   painted.width() > 0
