@@ -9,7 +9,9 @@
 - **Can the editor keep a ground override under a decoration?** We assume so, which lets every
   decoration be lifted, even from a cell that needs an override.
 - **Do a season's tiles keep their numbers?** An override is saved as a tile number, so it's only
-  reskinned properly if they do. Terrain and decorations are reskinned either way.
+  reskinned properly if they do. `redraw` refuses one whose ground tile is gone, but can't tell if
+  the number now means some other ground, or if an undescribed tile's number has been reused. Giving
+  tiles names, and saving those, would let a season renumber them.
 
 ## Rules that must always hold
 1. Redrawing a converted map's saved file, with its overrides, gives my original tile in every cell.
@@ -19,6 +21,7 @@
 5. Every decoration ends up on the decoration layer. None is invented, or left inside an override.
 6. Converting never overwrites my old maps, and only replaces a converted map if I ask it to.
 7. A corner with no votes gets the terrain of the nearest corner that has some.
+8. A reskin never has a tile that its tileset lacks, unless that cell was empty or undescribed.
 
 ## Other rules
 - Only ground tiles, and decorations that are on one, count as touching a corner.

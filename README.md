@@ -35,7 +35,8 @@ Build it with `stet build -o tmp/terrain`, and then:
   kind of file.
 - `show` marks the overrides. A cell is (column, row), from (0, 0) at the top left.
 - `redraw` prints the tiles as CSV. Give it another season's tileset to reskin a map. Terrains and
-  decorations are matched by name, but **overrides keep their tile numbers**.
+  decorations are matched by name, but **overrides keep their tile numbers**. So it refuses a map
+  with an `outvoted` or `variant` override whose number isn't ground in that tileset.
 
 The exit code is 0 for success, 1 for a problem with a file or the output, and 2 for a wrong command
 line. `show` and `redraw` stop quietly with 141 if their reader goes away, as with `| head`.

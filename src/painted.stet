@@ -16,6 +16,11 @@ pub Reason is Json
 // A tile that's drawn in place of the editor's choice, under any decoration.
 pub data Override { tile: Tile, reason: Reason }
 
+// A tile that was ground in the map's own season has to be ground in the season that draws it.
+pub fn Override.is_missing_from(self, tiles: Tileset) -> Bool {
+  @reason is :outvoted | :variant and not tiles.grounds.has(@tile)
+}
+
 // `terrain` has a value for each corner, so it's one wider and one higher than the map.
 pub data PaintedMap {
   terrain: Grid<Terrain>,
@@ -47,7 +52,8 @@ pub fn PaintedMap.automatic_ground(self, tiles: Tileset, cell: Point) -> Tile? {
 }
 
 pub fn PaintedMap.ground_at(self, tiles: Tileset, cell: Point) -> Tile? {
-  @overrides.get(cell)?.tile else @automatic_ground(tiles, cell)
+  kept = @overrides.get(cell) else return @automatic_ground(tiles, cell)
+  if kept.is_missing_from(tiles) { none } else { kept.tile }
 }
 
 // The tile that a cell shows if it has this ground. Returns none if the tileset has no such tile.

@@ -21,6 +21,10 @@ fn corner_names(tiles: Tileset, corners: Corners) -> Text {
 
 // Says which tile an artist would have to add for a cell to be drawn.
 pub fn missing_tile(tiles: Tileset, painted: PaintedMap, cell: Point) -> Text {
+  if painted.overrides.get(cell) is some(kept) and kept.is_missing_from(tiles) {
+    return "cell {cell} keeps tile {kept.tile}, which isn't ground in this tileset"
+  }
+
   if painted.ground_at(tiles, cell) is some(ground)
       and painted.decorations.get(cell) is some(name) {
     return "cell {cell} needs a tile for \"decoration {name} on {ground}\""
