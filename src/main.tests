@@ -134,6 +134,19 @@ test "nothing is written after a mistake in the command or the tileset" with sce
   })
 }
 
+test "names that some disks can't tell apart are refused, whatever their letters" with scenarios {
+  with_tool(() => {
+    other = each("Été", "e\u{301}te\u{301}")
+    write_file("été.csv", "0\n")
+    write_file("{other}.csv", "15\n")
+    expect run_command("convert été.csv {other}.csv -t summer -o new --force")
+      == failure("été.csv and {other}.csv would both be saved as {other}.terrain.json")
+
+    write_file("ete.csv", "15\n")
+    expect run_command("convert été.csv ete.csv -t summer -o new").exit_code == 0
+  })
+}
+
 test "a different converted map is only replaced by force" with scenarios {
   with_tool(() => {
     expect run_command(convert_lake).exit_code == 0
