@@ -34,6 +34,7 @@
 - A tileset is refused if two tiles are the same decoration on the same ground, or if a decoration
   both fills its cell and is on a ground tile. Names are single words, and `#` starts a comment.
 - A decoration that fills its cell never has an override, even if no ground tile fits under it.
-- If two maps would be saved under one name, ignoring the case of A to Z, nothing is converted.
+- If two maps would be saved under one name, ignoring case and how an accent is encoded, nothing is
+  converted.
 - Converting a map again succeeds without `--force` if the result is the same.
 - `redraw` prints nothing if the tileset can't draw some cell, and names the first tile it lacks.

@@ -2,6 +2,7 @@
 import cli
 import io
 import system
+import unicode
 import ./convert { convert }
 import ./mistake { Mistake }
 import ./painted { NoTile, PaintedMap }
@@ -66,16 +67,17 @@ fn attempt(work: fn() fails Mistake | io.Error) -> u8 {
 
 fn output_name(map: cli.File) -> Text { saving.output_name(map.setting().path_text()) }
 
-// Case is ignored, because many disks ignore it.
+// Many disks ignore case, and whether an accent is a character of its own.
 fn check_names_differ(maps: [cli.File]) {
   var sources = Map<Text, Text>()
   for map in maps {
     name = output_name(map)
-    if sources.get(name.lower_ascii()) is some(other) {
+    key = unicode.fold_full(unicode.nfd(name))
+    if sources.get(key) is some(other) {
       fail Mistake { message: "{other} and {map.text()} would both be saved as {name}" }
     }
 
-    sources[name.lower_ascii()] = map.text()
+    sources[key] = map.text()
   }
 }
 
