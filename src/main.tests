@@ -63,6 +63,18 @@ test "show marks each override and explains it" with scenarios {
   })
 }
 
+test "a name can't send commands to the terminal, or add a line to a report" with scenarios {
+  with_tool(() => {
+    write_file("odd", "terrains \u{1b}[2J\n")
+    write_file("a\n\u{1b}c.csv", "-1\n")
+    expect run_command("convert 'a\n\u{1b}c.csv' -t odd -o new").stdout
+      == "a\u{fffd}\u{fffd}c.csv: 1 by 1, 0 decorations, 1 override (1 empty)\n"
+
+    expect run_command("show 'new/a\n\u{1b}c.terrain.json' -t odd").stdout
+      .ends_with("has no tile for{" \u{fffd}[2J".repeat(4)}\n")
+  })
+}
+
 test "another tileset reskins a map, or says which tile it lacks" with scenarios {
   with_tool(() => {
     write_file("lake.csv", "50,2")
