@@ -38,3 +38,4 @@
   converted.
 - Converting a map again succeeds without `--force` if the result is the same.
 - `redraw` prints nothing if the tileset can't draw some cell, and names the first tile it lacks.
+- A report shows a control character in a name as U+FFFD. The saved map keeps the name as it is.

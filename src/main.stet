@@ -1,6 +1,7 @@
 // The command line. This module reads the files and prints, and the others hold the rules.
 import cli
 import io
+import printf
 import system
 import unicode
 import ./convert { convert }
@@ -119,7 +120,8 @@ fn convert_files(maps: [cli.File], options: ConvertOptions) {
       continue
     }
 
-    io.write_stdout("{map.text()}: {summary}\n") catch e { lost_output = e }
+    name = printf.replace_control_chars(map.text())
+    io.write_stdout("{name}: {summary}\n") catch e { lost_output = e }
   }
 
   if failures > 0 {

@@ -1,4 +1,5 @@
 // Describes a converted map for the person who has to tidy it up.
+import printf
 import ./grid { Point }
 import ./painted { Override, PaintedMap, Reason }
 import ./tileset { Corners, Tileset }
@@ -16,7 +17,7 @@ pub fn summary(painted: PaintedMap) -> Text {
 }
 
 fn corner_names(tiles: Tileset, corners: Corners) -> Text {
-  corners.list().map(terrain => tiles.terrains[terrain]).join(" ")
+  printf.replace_control_chars(corners.list().map(terrain => tiles.terrains[terrain]).join(" "))
 }
 
 // Says which tile an artist would have to add for a cell to be drawn.
