@@ -7,7 +7,7 @@ import ./tileset { Corners, Tileset }
 pub fn summary(painted: PaintedMap) -> Text {
   counts = Reason.all.filter_map(reason => {
     count = painted.overrides.count((_, kept) => kept.reason == reason)
-    if count > 0 { some("{count} {reason.name}") } else { none }
+    if count > 0 { some("{count.with_commas()} {reason.name}") } else { none }
   })
 
   decorations = painted.decorations.size.with_noun("decoration", "decorations")
