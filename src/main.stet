@@ -86,7 +86,10 @@ fn check_names_differ(maps: [cli.File]) {
 fn convert_file(tiles: Tileset, map: cli.File, options: ConvertOptions) -> Text {
   // What's saved is the conversion of the map that was read, and success means that it was saved.
   claim before saving.save_map(_, _, contents, _) {
-    last placed_file.parse(_) returned placed
+    last io.read_text(path, _) returned text
+      and identical(path, map.path())
+      and last placed_file.parse(parsed) returned placed
+      and parsed == text
       and last convert(used, converted) returned painted
       and identical(used, tiles)
       and converted == placed
@@ -103,7 +106,11 @@ fn convert_file(tiles: Tileset, map: cli.File, options: ConvertOptions) -> Text 
 
 fn convert_files(maps: [cli.File], options: ConvertOptions) {
   // Once it has begun, every map gets its turn, and success means that none of them failed.
-  claim if succeeds or convert_file called { convert_file.calls.size == maps.size }
+  claim if succeeds or convert_file called {
+    convert_file.calls.size == maps.size
+      and every listed in maps { convert_file(map: listed) called }
+  }
+
   claim if succeeds { convert_file never failed }
 
   // Any other way of printing would end the program if its reader went away.
@@ -140,7 +147,10 @@ fn show_file(map: cli.File, options: ReadOptions) {
 fn redraw_file(map: cli.File, options: ReadOptions) {
   // What's printed is the drawing of the map that was read.
   claim if succeeds {
-    last painted_file.parse(tiles, _) returned painted
+    last io.read_text(path, _) returned text
+      and identical(path, map.path())
+      and last painted_file.parse(tiles, parsed) returned painted
+      and parsed == text
       and last PaintedMap.redraw(drawn, used) returned placed
       and identical(drawn, painted)
       and identical(used, tiles)

@@ -40,7 +40,7 @@ pub fn save_map(folder: Path, name: Str, contents: [u8], force: Bool) {
   claim never uses files except [io.make_folders, io.update]
   claim io.update.calls.size <= 1
   claim before replacement(_, offered, is_forced) { offered == contents and is_forced == force }
-  claim if succeeds { io.update returned _ }
+  claim if succeeds { io.update returned _ and replacement returned _ }
 
   io.make_folders(folder)
   path: Path = "{folder}/{name}"
