@@ -76,8 +76,9 @@ corners. Any decoration goes on top. An override has one of four reasons:
 ## How disagreements are settled
 
 Each tile votes for the terrain that it shows at a corner, and the most votes win. Ties are broken
-so as to leave few overrides, and otherwise go to the terrain that's listed first. A corner with no
-votes gets the terrain of the nearest corner that has some, counting steps along rows and columns.
+so as to leave few overrides. Of two tiles with an equal case, the one above, or else to the
+left, wins. A tie that can't save an override goes to the terrain that's listed first. A corner with
+no votes gets the terrain of the nearest corner that has some, counting along rows and columns.
 
 ## What's proved, and what's tested
 

@@ -21,6 +21,11 @@ test "a hard seam goes to one side along its whole length" {
   expect overridden("0,0,0,0,0,0/15,15,15,15,15,15") == "....../xxxxxx"
 }
 
+test "of two tiles with an equal case, the one above or to the left wins" {
+  expect overridden(each("0,15", "15,0")) == ".x"
+  expect overridden(each("0/15", "15/0")) == "./x"
+}
+
 test "a tie isn't wasted on a tile that needs an override anyway" {
   expect overridden("40,15") == "x."
   expect overridden("0,0,0,0/0,15,15,0/0,15,15,0/0,0,0,0") == "..../.xx./.xx./...."
