@@ -12,6 +12,13 @@
   reskinned properly if they do. `redraw` refuses one whose ground tile is gone, but can't tell if
   the number now means some other ground, or if an undescribed tile's number has been reused. Giving
   tiles names, and saving those, would let a season renumber them.
+- **Can an old map's file hold several layers, or leave a cell blank?** We assume not. So grids with
+  a blank line between them are read as one tall map, and a last column that's blank in every row is
+  taken for the comma after a row. Refusing those would also refuse harmless files, such as Tiled's.
+- **May a name have a `#` in it?** We assume not, so `decoration rock#2 on 0` is read as a `rock`
+  that fills its cell. A comment could be made to need a space before it instead.
+- **Must ties leave the fewest overrides possible?** We assume that few is enough. The map with rows
+  `12,15,15`, `0,0,0` and `10,0,0` keeps 5 where 4 would do. An exact search could be very slow.
 
 ## Rules that must always hold
 1. Redrawing a converted map's saved file, with its overrides, gives my original tile in every cell.

@@ -92,6 +92,8 @@ no votes gets the terrain of the nearest corner that has some, counting along ro
 - No override is the first tile listed for its cell's corners, which is the one that `redraw`
   chooses. Each override's cell would be drawn wrong without it.
 - The decoration layer has exactly the map's described decorations, and no override holds one.
+- An override is only marked `empty` or `undescribed` if the tileset doesn't have its tile.
+- Any tileset that redraws a map draws only its own tiles, apart from overrides with those marks.
 
 The claims about corners and overrides look up a tile's corners and the editor's choice for
 themselves, and not by the converter's code.
@@ -104,10 +106,10 @@ themselves, and not by the converter's code.
 
 **Proved of the commands** (src/main.stet, src/saving.stet):
 
-- `convert` saves the conversion of the map that it read, and `redraw` prints the drawing of the map
-  that it read.
-- Once `convert` has tried one map, it makes as many tries as there are maps, and only succeeds if
-  each was saved. The compiler checks that it only prints by a call that can't end the run.
+- `convert` saves the conversion of all the text that it read from a map's file, and `redraw` prints
+  the drawing of all that it read.
+- Once a batch has tried one map, it tries them all, and only succeeds if each was saved. The
+  compiler checks that it only prints by a call that reports lost output and doesn't end the run.
 - A save only replaces a different file if you gave `--force` and that file is recognized as a
   converted map. A file with no `{` in it, such as an old map, never is.
 - The compiler checks that nothing but the function that saves a map writes to a file.
@@ -121,12 +123,16 @@ the real editor chooses the first tile, which is an open question in NOTES.md.
 
 - Reading a tileset's description, including that its tiles stay in order.
 - Reading an old map with spaces, blank lines or other untidiness, and refusing damaged files.
-- Redrawing with another season's tileset.
-- That the JSON is as described above, an override's reason, and recognizing a converted map.
-- The reports, which paths are read and written, and saving during a crash or beside another run.
+- That another season's tileset finds the terrains by name, and draws the right tiles for them.
+- That the JSON is as described above, which reason an override gets, and recognizing a converted
+  map.
+- The reports and exit codes, which tileset is read, where a map is saved, refusing names that
+  clash, and saving during a crash or beside another run.
 - Which terrain wins a tie. That's greedy, so it doesn't always leave the fewest overrides possible.
 
 src/round_trip.tests compares saved maps with a model of the editor, on generated tilesets in no
-order of number and maps of up to 24 by 24. The scripts in test/ try up to a million cells.
+order of number and maps of up to 24 by 24. The readers' tests lay those out with generated spacing,
+comments and line ends. The scripts in test/ try up to a million cells.
 
 A map of 1,000 by 1,000 converts in under a second, or in about four if every corner is a tie.
+Terrains are looked up one by one, so a tileset with thousands of them is slow.
