@@ -20,6 +20,7 @@ pub spec fn plain_csv(rows: [List<Tile>]) -> [u8] { rows.flat_map(row => row_tex
 
 // A row may end with a comma, as it does in the CSV inside a Tiled map.
 fn parse_row(line_number: Int, line: Str) -> List<Tile> {
+  claim if succeeds { result.size > 0 }
   claim every tiles: List<Tile> {
     if has_fields(line, tiles) { succeeds and result == tiles }
   }
@@ -58,6 +59,7 @@ pub fn parse(text: Str) -> Grid<Tile> {
 
   var rows = List<List<Tile>>()
   for index, line in lines {
+    invariant every row in rows { row.size > 0 }
     invariant every placed: Grid<Tile> {
       if has_rows(lines, placed) { rows == placed.rows[..index] }
     }
