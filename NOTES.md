@@ -14,7 +14,7 @@
   tiles names, and saving those, would let a season renumber them.
 - **Can an old map's file hold several layers, or leave a cell blank?** We assume not. So grids with
   a blank line between them are read as one tall map, and a last column that's blank in every row is
-  taken for the comma after a row. Refusing those would also refuse harmless files, such as Tiled's.
+  taken for the comma after a row. Refusing those would also refuse some harmless files.
 - **May a name have a `#` in it?** We assume not, so `decoration rock#2 on 0` is read as a `rock`
   that fills its cell. A comment could be made to need a space before it instead.
 - **Must ties leave the fewest overrides possible?** We assume that few is enough. The map with rows
