@@ -110,6 +110,57 @@ test "a reskin names an override that its tileset lacks, and prints nothing" wit
   })
 }
 
+const meadow_text = "0,0,0,40\n0,15,0,0\n0,0,0,0\n"
+const meadow_output = "new/meadow.terrain.json"
+
+// A tileset in which each tile has one terrain at all of its corners.
+fn season(terrains: Str, grounds: [(Int, Str)]) -> Text {
+  lines = grounds.map(((tile, name)) => "{tile} ground {name} {name} {name} {name}\n")
+  "terrains {terrains}\n{lines.join("")}"
+}
+
+fn with_seasons(scene: fn()) {
+  with_tool(() => {
+    summer =
+      season("grass water cliff", [(0, "grass"), (15, "water"), (35, "cliff"), (40, "grass")])
+    winter =
+      season("grass cliff water", [(0, "grass"), (15, "cliff"), (35, "water"), (40, "grass")])
+    write_file("summer", summer)
+    write_file("winter", winter)
+    write_file("autumn", summer.trim_suffix("grass\n") + "water\n")
+    write_file("meadow.csv", meadow_text)
+    scene()
+  })
+}
+
+const convert_meadow = "convert meadow.csv -t summer -o new"
+
+fn reused(cell: Str, tile: Int, before: Str, now: Str) -> CommandResult {
+  change = "which was \"{before}\", but is \"{now}\" in this tileset"
+  failure("{meadow_output}: cell {cell} keeps tile {tile}, {change}")
+}
+
+fn water_became_cliff() -> CommandResult {
+  reused("(1, 1)", 15, "water water water water", "cliff cliff cliff cliff")
+}
+
+test "a reskin refuses an override whose number now means other ground" with scenarios {
+  with_seasons(() => {
+    expect run_command(convert_meadow) == CommandResult {
+      stdout: "meadow.csv: 4 by 3, 0 decorations, 2 overrides (1 outvoted, 1 variant)\n",
+    }
+
+    expect run_command("redraw {meadow_output} -t winter") == water_became_cliff()
+    expect run_command("redraw {meadow_output} -t autumn")
+      == reused("(3, 0)", 40, "grass grass grass grass", "grass grass grass water")
+
+    spring = [(100, "grass"), (15, "water"), (135, "cliff"), (40, "grass")]
+    write_file("spring", season("cliff water grass", spring))
+    expect run_command("redraw {meadow_output} -t spring")
+      == CommandResult { stdout: "100,100,100,40\n100,15,100,100\n100,100,100,100\n" }
+  })
+}
+
 test "a bad map doesn't stop the others" with scenarios {
   with_tool(() => {
     expect run_command("convert bad.csv lake.csv -t summer --out new") == CommandResult {
