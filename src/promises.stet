@@ -141,6 +141,32 @@ pub spec fn draws_only_own_tiles(tiles: Tileset, painted: PaintedMap, drawn: Gri
   }
 }
 
+// Whether a tile of another season shows these corners, by name, or hides its ground altogether.
+spec fn shows_same_corners(own: Tileset, corners: Corners, season: Tileset, tile: Tile) -> Bool {
+  shown = season.described_corners(tile) else return season.decorations.has(tile)
+  own.terrains.get(corners.top_left) == season.terrains.get(shown.top_left)
+    and own.terrains.get(corners.top_right) == season.terrains.get(shown.top_right)
+    and own.terrains.get(corners.bottom_left) == season.terrains.get(shown.bottom_left)
+    and own.terrains.get(corners.bottom_right) == season.terrains.get(shown.bottom_right)
+}
+
+// In another season's drawing, each overridden cell has the corners that its original tile had.
+pub spec fn keeps_overridden_corners(
+  own: Tileset,
+  placed: Grid<Tile>,
+  painted: PaintedMap,
+  season: Tileset,
+  drawn: Grid<Tile>,
+) -> Bool {
+  every cell: Point {
+    if placed.has(cell)
+        and painted.overrides.has(cell)
+        and own.described_corners(placed.at(cell)) is some(corners) {
+      drawn.has(cell) and shows_same_corners(own, corners, season, drawn.at(cell))
+    }
+  }
+}
+
 // What a map needs if it's to be read back from its file.
 pub spec fn is_well_formed(tiles: Tileset, painted: PaintedMap) -> Bool {
   painted.width() > 0

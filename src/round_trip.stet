@@ -1,8 +1,9 @@
-// The first rule in NOTES.md, for the file that a user redraws. The commands don't call this.
+// The rules in NOTES.md about redrawing, for the file that's saved. The commands don't call this.
 import ./convert { convert }
 import ./grid { Grid, Point }
 import ./painted_file
 import ./placed_file { plain_csv }
+import ./promises
 import ./tileset { Tile, Tileset }
 
 // Takes the steps of the `convert` command, and then those of `redraw`, without the disk.
@@ -24,6 +25,16 @@ pub fn convert_and_redraw(tiles: Tileset, csv: Str) -> Text {
   redrawn = painted_file.parse(tiles, contents).redraw(tiles)
   proof same_cells_are_equal(redrawn, placed)
   placed_file.write(redrawn)
+}
+
+// The same steps for a map that's redrawn with another season's tileset.
+pub fn convert_and_reskin(own: Tileset, placed: Grid<Tile>, season: Tileset) -> Grid<Tile> {
+  claim if succeeds {
+    promises.keeps_overridden_corners(own, placed, convert(own, placed), season, result)
+  }
+
+  contents = painted_file.write(own, convert(own, placed))
+  painted_file.parse(season, contents).redraw(season)
 }
 
 spec fn have_same_cells(a: Grid<Tile>, b: Grid<Tile>) -> Bool {

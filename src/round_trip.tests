@@ -1,5 +1,6 @@
 // These tests read a saved map as the editor would, by README.md's description of the format.
 import json { Json }
+import ./painted { NoTile }
 import ./tileset_file
 import ./worlds { Recipe, World }
 
@@ -107,4 +108,34 @@ test "a tileset in another order redraws a saved map as the editor would" (recip
   painted = painted_file.parse(tiles, saved_text(summer))
   redrawn = grid.filled_by(painted.width(), painted.height(), cell => painted.tile_at(tiles, cell))
   expect redrawn.rows == open_in_editor(summer).draw(winter)
+}
+
+// The first cell in reading order that has no tile, or whose override's corners have changed.
+fn EditorMap.first_refused(self, own: World, season: World) -> Point? {
+  for y, row in @draw(season) {
+    for x, tile in row {
+      kept = @overrides.first_where(kept => kept.x == x and kept.y == y)?.tile
+      has_changed = own.corners_of(kept) is some(before) and season.corners_of(kept) != before
+      if tile is none or has_changed { return Point { x, y } }
+    }
+  }
+
+  none
+}
+
+test "a reskin is refused at the first override that changed" (recipe: Recipe, seed: u64) {
+  summer = recipe.world()
+  winter = summer.next_season(seed)
+  saved = open_in_editor(summer)
+  own = tileset_file.parse(summer.tileset_text())
+  season = tileset_file.parse(winter.tileset_text())
+  placed = placed_file.parse(summer.csv())
+  refused = saved.first_refused(summer, winter)
+  drawn = convert_and_reskin(own, placed, season) catch NoTile(gap) {
+    expect gap.cell == refused
+    return
+  }
+
+  expect refused is none
+  expect drawn.rows.map(row => row.map(tile => some(tile))) == saved.draw(winter)
 }

@@ -93,6 +93,18 @@ pub fn Recipe.world(self) -> World {
   world
 }
 
+// The same tiles, with the terrains in another order, and up to three corners repainted.
+pub fn World.next_season(self, seed: u64) -> World {
+  var rng = random.new(seed), season = copy self
+  rng.shuffle(edit season.terrains)
+  for _ in 0..min(rng.below(4), @grounds.size) {
+    edit ground = season.grounds[rng.below(@grounds.size)]
+    ground.corners[rng.below(4)] = pick(edit rng, @terrains)
+  }
+
+  season
+}
+
 // Half of the decorations come before their ground tiles.
 pub fn World.tileset_text(self) -> Text {
   grounds = @grounds.map(ground => "{ground.tile} ground {ground.corners.join(" ")}\n")
