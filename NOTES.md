@@ -8,10 +8,9 @@
   has to give the original tile. An editor that chose at random would need more overrides.
 - **Can the editor keep a ground override under a decoration?** We assume so, which lets every
   decoration be lifted, even from a cell that needs an override.
-- **Do a season's tiles keep their numbers?** An override is saved as a tile number, so it's only
-  reskinned properly if they do. `redraw` refuses one whose ground tile is gone, but can't tell if
-  the number now means some other ground, or if an undescribed tile's number has been reused. Giving
-  tiles names, and saving those, would let a season renumber them.
+- **Should a changed override be refused if the new season hides it?** That happens when the
+  decoration over it now fills its cell. We assume not, since the override isn't drawn, and a tile
+  that's gone is let through in the same way.
 - **Can an old map's file hold several layers, or leave a cell blank?** We assume not. So grids with
   a blank line between them are read as one tall map, and a last column that's blank in every row is
   taken for the comma after a row. Refusing those would also refuse some harmless files.
@@ -29,6 +28,8 @@
 6. Converting never overwrites my old maps, and only replaces a converted map if I ask it to.
 7. A corner with no votes gets the terrain of the nearest corner that has some.
 8. A reskin never has a tile that its tileset lacks, unless that cell was empty or undescribed.
+9. An outvoted or variant override is never drawn with other corners than its original tile had,
+   unless its map was converted before those corners were saved.
 
 ## Other rules
 - Only ground tiles, and decorations that are on one, count as touching a corner.
@@ -43,6 +44,8 @@
 - A decoration that fills its cell never has an override, even if no ground tile fits under it.
 - If two maps would be saved under one name, ignoring case and how an accent is encoded, nothing is
   converted.
-- Converting a map again succeeds without `--force` if the result is the same.
-- `redraw` prints nothing if the tileset can't draw some cell, and names the first tile it lacks.
+- Converting a map again succeeds without `--force` if the result is the same. An older map with
+  an outvoted or variant override isn't the same, since it lacks `kept_grounds`.
+- `redraw` prints nothing if the tileset can't draw some cell, and names only the first such cell,
+  in reading order.
 - A report shows a control character in a name as U+FFFD. The saved map keeps the name as it is.

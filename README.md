@@ -36,7 +36,12 @@ Build it with `stet build -o tmp/terrain`, and then:
 - `show` marks the overrides. A cell is (column, row), from (0, 0) at the top left.
 - `redraw` prints the tiles as CSV. Give it another season's tileset to reskin a map. Terrains and
   decorations are matched by name, but **overrides keep their tile numbers**. So it refuses a map
-  with an `outvoted` or `variant` override whose number isn't ground in that tileset.
+  with an `outvoted` or `variant` override, even under a decoration, unless that number is ground
+  with the same four corners, by terrain name, as when the map was converted.
+  - `empty` and `undescribed` overrides keep their numbers unchecked, since nothing says what they
+    looked like.
+  - In a map that was saved without `kept_grounds`, the number only has to be ground. Convert it
+    again with `--force` to have its corners checked.
 
 The exit code is 0 for success, 1 for a problem with a file or the output, and 2 for a wrong command
 line. `show` and `redraw` stop quietly with 141 if their reader goes away, as with `| head`.
@@ -62,6 +67,7 @@ line. `show` and `redraw` stop quietly with 141 if their reader goes away, as wi
 | `corners` | Rows of positions in `terrains`, one wider and one higher than the map. |
 | `decorations` | A list of `{"x", "y", "name"}`. |
 | `overrides` | A list of `{"x", "y", "tile", "reason"}`. |
+| `kept_grounds` | A list of `{"tile", "corners"}`, one for each tile that an `outvoted` or `variant` override keeps. `corners` has the names of its four terrains when the map was converted, from top left to bottom right. The member is left out if the list is empty, and older maps lack it. |
 
 A cell's ground is its override, or else the first ground tile in the tileset that has its four
 corners. Any decoration goes on top. An override has one of four reasons:
@@ -103,6 +109,8 @@ themselves, and not by the converter's code.
 - With the same tileset, a saved map is always accepted and reads back unchanged. So the rules above
   hold of the file too, and redrawing it prints the tiles that were read from the old map.
 - An old map in the form that `redraw` prints is always accepted, and comes back byte for byte.
+- If any tileset redraws a newly saved map, each cell with an `outvoted` or `variant` override has
+  its original tile's four corners, by name, or else a decoration that fills it.
 
 **Proved of the commands** (src/main.stet, src/saving.stet):
 
@@ -124,6 +132,7 @@ the real editor chooses the first tile, which is an open question in NOTES.md.
 - Reading a tileset's description, including that its tiles stay in order.
 - Reading an old map with spaces, blank lines or other untidiness, and refusing damaged files.
 - That another season's tileset finds the terrains by name, and draws the right tiles for them.
+- That a reskin is only refused when it has to be, which cell it names, and reading older maps.
 - That the JSON is as described above, which reason an override gets, and recognizing a converted
   map.
 - The reports and exit codes, which tileset is read, where a map is saved, refusing names that

@@ -52,20 +52,26 @@ pub fn convert(tiles: Tileset, placed: Grid<Tile>) -> PaintedMap {
   claim promises.needs_every_override(tiles, placed, result)
   claim promises.lifts_every_decoration(tiles, placed, result)
   claim promises.marks_only_unknown_tiles(tiles, result)
+  claim promises.records_kept_grounds(tiles, result)
   claim if placed.width > 0 and placed.height > 0 { promises.is_well_formed(tiles, result) }
 
   var painted = PaintedMap { terrain: infer_terrain(tiles, placed) }
   for y in 0..placed.height {
     invariant is_converted_up_to(tiles, placed, painted, 0, y)
+    invariant promises.records_kept_grounds(tiles, painted)
 
     for x in 0..placed.width {
       invariant is_converted_up_to(tiles, placed, painted, x, y)
+      invariant promises.records_kept_grounds(tiles, painted)
 
       cell = Point { x, y }
       tile = placed.at(cell)
       if tiles.decorations.get(tile) is some(lifted) { painted.decorations[cell] = lifted.name }
       if override_for(tiles, tile, painted.corners_at(cell)) is some(override) {
         painted.overrides[cell] = override
+        if tiles.grounds.get(override.tile) is some(own) {
+          _ = painted.kept_grounds.get_or_insert_by(override.tile, () => tiles.names_of(own))
+        }
       }
     }
   }

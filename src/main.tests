@@ -133,6 +133,11 @@ fn with_seasons(scene: fn()) {
   })
 }
 
+fn add_lines(name: Str, lines: Str) {
+  text = read_file(name) else panic("the test wrote it")
+  write_file(name, "{text}{lines}")
+}
+
 const convert_meadow = "convert meadow.csv -t summer -o new"
 
 fn reused(cell: Str, tile: Int, before: Str, now: Str) -> CommandResult {
@@ -158,6 +163,54 @@ test "a reskin refuses an override whose number now means other ground" with sce
     write_file("spring", season("cliff water grass", spring))
     expect run_command("redraw {meadow_output} -t spring")
       == CommandResult { stdout: "100,100,100,40\n100,15,100,100\n100,100,100,100\n" }
+  })
+}
+
+test "an override is checked under a decoration, unless that now fills the cell" with scenarios {
+  with_seasons(() => {
+    add_lines("summer", "50 decoration rock on 15\n")
+    write_file("meadow.csv", "0,0,0\n0,50,0\n0,0,0\n")
+    expect run_command(convert_meadow).exit_code == 0
+
+    add_lines("winter", "50 decoration rock on 15\n51 decoration rock on 35\n")
+    expect run_command("redraw {meadow_output} -t winter") == water_became_cliff()
+
+    write_file("spring", season("grass cliff", [(0, "grass"), (15, "cliff")]) + "7 decoration rock")
+    expect run_command("redraw {meadow_output} -t spring")
+      == CommandResult { stdout: "0,0,0\n0,7,0\n0,0,0\n" }
+  })
+}
+
+test "a season that lacks an override's terrain can show the map, but not draw it" with scenarios {
+  with_seasons(() => {
+    expect run_command(convert_meadow).exit_code == 0
+    write_file("dry", season("grass cliff", [(0, "grass"), (15, "cliff"), (40, "grass")]))
+    expect run_command("show {meadow_output} -t dry")
+      == CommandResult { stdout: run_command("show {meadow_output} -t summer").stdout }
+    expect run_command("redraw {meadow_output} -t dry") == water_became_cliff()
+  })
+}
+
+const meadow_without_grounds = """
+  \{"format": "terrain-map/1", "terrains": ["grass", "water", "cliff"],
+  "corners": [[0, 0, 0, 0, 0], [0, 0, 0, 0, 0], [0, 0, 0, 0, 0], [0, 0, 0, 0, 0]],
+  "decorations": [], "overrides": [\{"x": 3, "y": 0, "tile": 40, "reason": "variant"},
+  \{"x": 1, "y": 1, "tile": 15, "reason": "outvoted"}]}
+  """
+
+test "an older converted map draws as it did, until it's converted again" with scenarios {
+  with_seasons(() => {
+    write_file(meadow_output, meadow_without_grounds)
+    for tiles in ["summer", "winter"] {
+      expect run_command("redraw {meadow_output} -t {tiles}")
+        == CommandResult { stdout: meadow_text }
+    }
+
+    shown = run_command("show {meadow_output} -t winter")
+    expect run_command(convert_meadow).exit_code == 1
+    expect run_command("{convert_meadow} --force").exit_code == 0
+    expect run_command("redraw {meadow_output} -t winter") == water_became_cliff()
+    expect run_command("show {meadow_output} -t winter") == CommandResult { stdout: shown.stdout }
   })
 }
 

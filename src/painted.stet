@@ -2,7 +2,7 @@
 import json { Json }
 import ./grid { Grid, Point }
 import ./promises { draws_only_own_tiles, editors_choice }
-import ./tileset { Corners, Terrain, Tile, Tileset }
+import ./tileset { CornerNames, Corners, Terrain, Tile, Tileset }
 
 // Why a cell needs an override.
 pub type Reason =
@@ -16,16 +16,14 @@ pub Reason is Json
 // A tile that's drawn in place of the editor's choice, under any decoration.
 pub data Override { tile: Tile, reason: Reason }
 
-// A tile that was ground in the map's own season has to be ground in the season that draws it.
-pub fn Override.is_missing_from(self, tiles: Tileset) -> Bool {
-  @reason is :outvoted | :variant and not tiles.grounds.has(@tile)
-}
-
 // `terrain` has a value for each corner, so it's one wider and one higher than the map.
+// `kept_grounds` has the corners that the overrides' ground tiles had when the map was converted.
+// It's empty for a map that was saved before those were recorded.
 pub data PaintedMap {
   terrain: Grid<Terrain>,
   decorations: Map<Point, Text> = Map(),
   overrides: Map<Point, Override> = Map(),
+  kept_grounds: Map<Tile, CornerNames> = Map(),
 } where terrain.width > 0 and terrain.height > 0
 
 pub fn PaintedMap.width(self) -> Size { @terrain.width - 1 }
@@ -51,9 +49,17 @@ pub fn PaintedMap.automatic_ground(self, tiles: Tileset, cell: Point) -> Tile? {
   tiles.choose(@corners_at(cell))
 }
 
+// A tile that was ground in the map's own season has to be the same ground in this one.
+pub fn PaintedMap.can_draw(self, tiles: Tileset, kept: Override) -> Bool {
+  if kept.reason is :empty | :undescribed { return true }
+  corners = tiles.grounds.get(kept.tile) else return false
+  original = @kept_grounds.get(kept.tile) else return true
+  tiles.names_of(corners) == original
+}
+
 pub fn PaintedMap.ground_at(self, tiles: Tileset, cell: Point) -> Tile? {
   kept = @overrides.get(cell) else return @automatic_ground(tiles, cell)
-  if kept.is_missing_from(tiles) { none } else { kept.tile }
+  if @can_draw(tiles, kept) { kept.tile } else { none }
 }
 
 // The tile that a cell shows if it has this ground. Returns none if the tileset has no such tile.

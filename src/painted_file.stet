@@ -9,13 +9,14 @@ import ./json_layout
 import ./mistake { Mistake }
 import ./painted { Override, PaintedMap, Reason }
 import ./promises
-import ./tileset { Terrain, Tile, Tileset }
+import ./tileset { CornerNames, Terrain, Tile, Tileset }
 
 const format_name = "terrain-map/1"
 
 data Heading is Json { format: Text }
 data SavedDecoration is Json { x: Int, y: Int, name: Text }
 data SavedOverride is Json { x: Int, y: Int, tile: Tile, reason: Reason }
+data SavedGround is Json { tile: Tile, corners: CornerNames }
 
 // Each of `corners` is a position in `terrains`.
 data SavedMap {
@@ -24,9 +25,13 @@ data SavedMap {
   corners: List<List<Int>>,
   decorations: List<SavedDecoration>,
   overrides: List<SavedOverride>,
+  kept_grounds: List<SavedGround> = [],
 }
 
-SavedMap is Json { is_saved = true }
+SavedMap is Json {
+  is_saved = true
+  omits_defaults = true
+}
 
 spec fn SavedMap.has_terrain(self, terrain: Grid<Terrain>) -> Bool {
   @corners.size == terrain.height and every y, row in @corners {
@@ -47,12 +52,19 @@ spec fn SavedMap.has_overrides(self, overrides: Map<Point, Override>) -> Bool {
   }
 }
 
+spec fn SavedMap.has_kept_grounds(self, grounds: Map<Tile, CornerNames>) -> Bool {
+  @kept_grounds.size == grounds.size and every i, entry in grounds.entry_list() {
+    @kept_grounds[i] == SavedGround { tile: entry.key, corners: entry.value }
+  }
+}
+
 spec fn SavedMap.describes(self, tiles: Tileset, painted: PaintedMap) -> Bool {
   @format == format_name
     and @terrains == tiles.terrains
     and @has_terrain(painted.terrain)
     and @has_decorations(painted.decorations)
     and @has_overrides(painted.overrides)
+    and @has_kept_grounds(painted.kept_grounds)
 }
 
 // Whether a file's contents are JSON that describes this map.
@@ -72,8 +84,14 @@ fn SavedMap.new(tiles: Tileset, painted: PaintedMap) -> SavedMap {
     SavedOverride { x: cell.x, y: cell.y, tile: kept.tile, reason: kept.reason }
   })
 
-  corners = painted.terrain.rows.map(row => row.map(terrain => Int(terrain)))
-  SavedMap { format: format_name, terrains: tiles.terrains, corners, decorations, overrides }
+  SavedMap {
+    format: format_name,
+    terrains: tiles.terrains,
+    corners: painted.terrain.rows.map(row => row.map(terrain => Int(terrain))),
+    decorations,
+    overrides,
+    kept_grounds: painted.kept_grounds.map((tile, corners) => { SavedGround { tile, corners } }),
+  }
 }
 
 fn SavedMap.text(self) -> Text {
@@ -131,10 +149,24 @@ fn check_cell(painted: PaintedMap, cell: Point, is_taken: Bool, what: Str) {
   }
 }
 
+pub spec fn has_same_overrides(restored: PaintedMap, original: PaintedMap) -> Bool {
+  restored.overrides == original.overrides
+    and restored.kept_grounds == original.kept_grounds
+    and every cell, _ in restored.overrides { restored.has(cell) }
+}
+
 fn SavedMap.restore(self, tiles: Tileset) -> PaintedMap {
   claim every original: PaintedMap {
     if @describes(tiles, original) and promises.is_well_formed(tiles, original) {
       succeeds and result == original
+    }
+  }
+
+  claim every original: PaintedMap {
+    if succeeds
+        and @has_overrides(original.overrides)
+        and @has_kept_grounds(original.kept_grounds) {
+      has_same_overrides(result, original)
     }
   }
 
@@ -162,14 +194,30 @@ fn SavedMap.restore(self, tiles: Tileset) -> PaintedMap {
 
   for i, kept in @overrides {
     invariant every original: PaintedMap {
-      if @describes(tiles, original) {
+      if @has_overrides(original.overrides) {
         painted.overrides.entry_list() == original.overrides.entry_list()[..i]
       }
     }
 
+    invariant every cell, _ in painted.overrides { painted.has(cell) }
+
     cell = Point { x: kept.x, y: kept.y }
     check_cell(painted, cell, painted.overrides.has(cell), "override")
     painted.overrides[cell] = Override { tile: kept.tile, reason: kept.reason }
+  }
+
+  for i, ground in @kept_grounds {
+    invariant every original: PaintedMap {
+      if @has_kept_grounds(original.kept_grounds) {
+        painted.kept_grounds.entry_list() == original.kept_grounds.entry_list()[..i]
+      }
+    }
+
+    if painted.kept_grounds.has(ground.tile) {
+      fail Mistake { message: "there's more than one kept ground for tile {ground.tile}" }
+    }
+
+    painted.kept_grounds[ground.tile] = ground.corners
   }
 
   painted
@@ -180,6 +228,11 @@ pub fn parse(tiles: Tileset, text: Str) -> PaintedMap {
     if holds(text, tiles, original) and promises.is_well_formed(tiles, original) {
       succeeds and result == original
     }
+  }
+
+  // Any season's tileset reads the overrides as they were saved.
+  claim every own: Tileset, original: PaintedMap {
+    if succeeds and holds(text, own, original) { has_same_overrides(result, original) }
   }
 
   saved = json.decode<SavedMap>(text) catch e {

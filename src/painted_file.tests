@@ -15,6 +15,9 @@ const sample_text = """
     ],
     "overrides": [
       \{"x":0,"y":0,"tile":40,"reason":"variant"}
+    ],
+    "kept_grounds": [
+      \{"tile":40,"corners":["grass","grass","grass","grass"]}
     ]
   }
 
@@ -22,6 +25,11 @@ const sample_text = """
 
 expect write(summer(), convert(summer(), map_of("53,2"))) == sample_text
 expect is_converted_map(sample_text)
+
+// Otherwise, converting such a map again would differ from its older file, and need --force.
+test "a map with no ground overrides has no member for their corners" {
+  expect not write(summer(), convert(summer(), map_of("50,-1,99"))).contains("kept_grounds")
+}
 
 test "other files aren't taken for converted maps" {
   expect not is_converted_map(each("", "0", "0,1\n", "terrains a", `{"format":"other"}`))
@@ -59,6 +67,9 @@ test "a damaged map is refused" {
   expect complaint(`0,"tile"`, `-1,"tile"`) == "the override at (0, -1) is off the map"
   expect complaint(`"variant"}`, `"variant"},{"x":0,"y":0,"tile":1,"reason":"outvoted"}`)
     == "there's more than one override at (0, 0)"
+  expect complaint(`"grass"]}`, `"grass"]},{"tile":40,"corners":["a","b","c","d"]}`)
+    == "there's more than one kept ground for tile 40"
+  expect complaint(`,"grass"]}`, each("]}", `,"a","b"]}`)) is some(why) and why.contains("corners")
   expect complaint("overrides", "overides") is some(message) and message.contains("overrides")
 }
 

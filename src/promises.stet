@@ -141,6 +141,18 @@ pub spec fn draws_only_own_tiles(tiles: Tileset, painted: PaintedMap, drawn: Gri
   }
 }
 
+// The map has the true corners of each ground tile that an override keeps.
+pub spec fn records_kept_grounds(tiles: Tileset, painted: PaintedMap) -> Bool {
+  (every tile, names in painted.kept_grounds {
+    tiles.grounds.get(tile) is some(corners) and names == tiles.names_of(corners)
+  })
+    and every cell: Point {
+      if painted.overrides.get(cell) is some(kept) and tiles.grounds.has(kept.tile) {
+        painted.kept_grounds.has(kept.tile)
+      }
+    }
+}
+
 // Whether a tile of another season shows these corners, by name, or hides its ground altogether.
 spec fn shows_same_corners(own: Tileset, corners: Corners, season: Tileset, tile: Tile) -> Bool {
   shown = season.described_corners(tile) else return season.decorations.has(tile)

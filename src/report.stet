@@ -2,7 +2,7 @@
 import printf
 import ./grid { Point }
 import ./painted { Override, PaintedMap, Reason }
-import ./tileset { Corners, Tileset }
+import ./tileset { CornerNames, Corners, Tile, Tileset }
 
 pub fn summary(painted: PaintedMap) -> Text {
   counts = Reason.all.filter_map(reason => {
@@ -16,14 +16,23 @@ pub fn summary(painted: PaintedMap) -> Text {
   "{painted.width()} by {painted.height()}, {decorations}, {overrides}{breakdown}"
 }
 
-fn corner_names(tiles: Tileset, corners: Corners) -> Text {
-  printf.replace_control_chars(corners.list().map(terrain => tiles.terrains[terrain]).join(" "))
+fn spelled(names: CornerNames) -> Text { printf.replace_control_chars(names.join(" ")) }
+
+fn corner_names(tiles: Tileset, corners: Corners) -> Text { spelled(tiles.names_of(corners)) }
+
+fn difference(tiles: Tileset, painted: PaintedMap, tile: Tile) -> Text {
+  if painted.kept_grounds.get(tile) is some(original) and tiles.grounds.get(tile) is some(corners) {
+    return "was \"{spelled(original)}\", but is \"{corner_names(tiles, corners)}\""
+  }
+
+  "isn't ground"
 }
 
 // Says which tile an artist would have to add for a cell to be drawn.
 pub fn missing_tile(tiles: Tileset, painted: PaintedMap, cell: Point) -> Text {
-  if painted.overrides.get(cell) is some(kept) and kept.is_missing_from(tiles) {
-    return "cell {cell} keeps tile {kept.tile}, which isn't ground in this tileset"
+  if painted.overrides.get(cell) is some(kept) and not painted.can_draw(tiles, kept) {
+    fault = difference(tiles, painted, kept.tile)
+    return "cell {cell} keeps tile {kept.tile}, which {fault} in this tileset"
   }
 
   if painted.ground_at(tiles, cell) is some(ground)

@@ -1,6 +1,9 @@
 // The rules in NOTES.md about redrawing, for the file that's saved. The commands don't call this.
+part proofs/round_trip
+
 import ./convert { convert }
 import ./grid { Grid, Point }
+import ./painted { PaintedMap }
 import ./painted_file
 import ./placed_file { plain_csv }
 import ./promises
@@ -33,8 +36,11 @@ pub fn convert_and_reskin(own: Tileset, placed: Grid<Tile>, season: Tileset) -> 
     promises.keeps_overridden_corners(own, placed, convert(own, placed), season, result)
   }
 
-  contents = painted_file.write(own, convert(own, placed))
-  painted_file.parse(season, contents).redraw(season)
+  painted = convert(own, placed)
+  restored = painted_file.parse(season, painted_file.write(own, painted))
+  drawn = restored.redraw(season)
+  proof overrides_keep_corners(own, placed, painted, season, restored, drawn)
+  drawn
 }
 
 spec fn have_same_cells(a: Grid<Tile>, b: Grid<Tile>) -> Bool {

@@ -6,6 +6,7 @@ import ./worlds { Recipe, World }
 
 data Lifted is Json { x: Int, y: Int, name: Text }
 data Kept is Json { x: Int, y: Int, tile: Int, reason: Text }
+data KeptGround is Json { tile: Int, corners: List<Text> }
 
 data EditorMap is Json {
   format: Text,
@@ -13,6 +14,7 @@ data EditorMap is Json {
   corners: List<List<Int>>,
   decorations: List<Lifted>,
   overrides: List<Kept>,
+  kept_grounds: List<KeptGround> = [],
 }
 
 fn EditorMap.terrain_at(self, x: Int, y: Int) -> Text { @terrains[@corners[y][x]] }
@@ -67,6 +69,16 @@ test "each saved override is needed, and gives the right reason" (recipe: Recipe
       none => if kept.tile == -1 { "empty" } else { "undescribed" }
     }
   }
+}
+
+test "the corners of each override's ground tile are saved once, and no others" (recipe: Recipe) {
+  world = recipe.world()
+  saved = open_in_editor(world)
+  used = world.grounds.filter(ground => saved.overrides.any(kept => kept.tile == ground.tile))
+  expect saved.kept_grounds.sorted_by(ground => ground.tile)
+    == used
+      .sorted_by(ground => ground.tile)
+      .map(ground => { KeptGround { tile: ground.tile, corners: ground.corners } })
 }
 
 test "each saved corner has the most votes, or else the nearest terrain" (recipe: Recipe) {

@@ -19,6 +19,9 @@ pub spec fn Corners.are_below(self, limit: Int) -> Bool {
   @top_left < limit and @top_right < limit and @bottom_left < limit and @bottom_right < limit
 }
 
+// The terrains' names, in the order of `Corners.list`. These mean the same in every tileset.
+pub type CornerNames = [Text; 4]
+
 // What a decoration's tile shows. It has no `ground` if it fills its cell, as a house does.
 pub data Decoration { name: Text, ground: Tile? }
 
@@ -101,6 +104,15 @@ pub fn Tileset.new(take terrains: List<Text>) -> Tileset {
 }
 
 pub fn Tileset.terrain_named(self, name: Str) -> Terrain? { @terrains.find(name) }
+
+pub fn Tileset.names_of(self, corners: Corners) -> CornerNames {
+  [
+    @terrains[corners.top_left],
+    @terrains[corners.top_right],
+    @terrains[corners.bottom_left],
+    @terrains[corners.bottom_right],
+  ]
+}
 
 pub fn Tileset.describes(self, tile: Tile) -> Bool { @grounds.has(tile) or @decorations.has(tile) }
 

@@ -24,7 +24,8 @@ check() {
 
   # Water has spread to every corner, and only tile 2 needs an override.
   test "$(grep -c '^ *\[[1,]*\],*$' new/map.terrain.json)" -eq "$(($2 + 1))"
-  test "$(grep -o '"tile".*' new/map.terrain.json)" = '"tile":2,"reason":"variant"}'
+  test "$(grep -o '"tile".*' new/map.terrain.json)" = '"tile":2,"reason":"variant"}
+"tile":2,"corners":["water","water","water","water"]}'
 }
 
 check 70000 1
