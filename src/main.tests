@@ -181,6 +181,17 @@ test "an override is checked under a decoration, unless that now fills the cell"
   })
 }
 
+test "the ground under a decoration with a # in its name is kept" with scenarios {
+  with_seasons(() => {
+    add_lines("summer", "50 decoration rock#2 on 15\t#the wet one\n")
+    add_lines("winter", "50 decoration rock#2 on 15\n51 decoration rock#2 on 35\n")
+    write_file("meadow.csv", "0,0,0\n0,50,0\n0,0,0\n")
+    expect run_command(convert_meadow)
+      == CommandResult { stdout: "meadow.csv: 3 by 3, 1 decoration, 1 override (1 outvoted)\n" }
+    expect run_command("redraw {meadow_output} -t winter") == water_became_cliff()
+  })
+}
+
 test "a season that lacks an override's terrain can show the map, but not draw it" with scenarios {
   with_seasons(() => {
     expect run_command(convert_meadow).exit_code == 0

@@ -23,6 +23,14 @@ test "a carriage return by itself ends a line, and its comment" {
   expect tiles.grounds.keys() == [0, 1]
 }
 
+test "a # inside a word is part of it" {
+  tiles = parse("#Summer\nterrains a#1 b\n15 ground b b b a#1\n50 decoration rock#2 on 15\t#wet")
+  expect tiles.terrains == ["a#1", "b"]
+  expect tiles.decorations.get(50) == Decoration { name: "rock#2", ground: 15 }
+  expect complaint("terrains a\n15 ground a a a a\n50 decoration rock on 15#wet")
+    == `line 3: "15#wet" isn't a tile number`
+}
+
 test "a mistake is reported with its line" {
   expect complaint("# nothing") == "the tileset is empty"
   expect complaint("\nterrains") == `line 2: expected "terrains NAME..." first`
