@@ -31,6 +31,20 @@ test "a # inside a word is part of it" {
     == `line 3: "15#wet" isn't a tile number`
 }
 
+test "a name is read whole, whatever is in it, and a comment never is" (noise: Text) {
+  mark = Char(u8(each(33..127)))
+  name = "x{mark}{noise.words().list().join("")}{mark}"
+  comment = "{each(" ", "\t")}#{name} on 1"
+  tiles = parse(
+    "#{name}\nterrains {name} b{comment}\n{comment}\n"
+      + "0 ground b b b {name}{comment}\n1 decoration {name} on 0{comment}"
+  )
+
+  expect tiles.terrains == [name, "b"]
+  expect tiles.grounds.get(0)?.bottom_right == 0
+  expect tiles.decorations.get(1) == Decoration { name, ground: 0 }
+}
+
 test "a mistake is reported with its line" {
   expect complaint("# nothing") == "the tileset is empty"
   expect complaint("\nterrains") == `line 2: expected "terrains NAME..." first`

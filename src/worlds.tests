@@ -29,7 +29,18 @@ pub data World {
 }
 
 // Most of these would confuse a careless reader or writer.
-const names: List<Text> = ["grass", "Grass", "ground", "pré", `a\`, `"},{`, "[:]", "7", "\u{1}"]
+const names: List<Text> = [
+  "grass",
+  "Grass",
+  "ground",
+  "pré",
+  `a\`,
+  `"},{`,
+  "[:]",
+  "7",
+  "7#2",
+  "\u{1}",
+]
 
 // Distinct tile numbers, in no order.
 fn shuffled_numbers(edit rng: Rng, count: Size) -> List<Int> {
