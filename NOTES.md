@@ -14,8 +14,9 @@
 - **Can an old map's file hold several layers, or leave a cell blank?** We assume not. So grids with
   a blank line between them are read as one tall map, and a last column that's blank in every row is
   taken for the comma after a row. Refusing those would also refuse some harmless files.
-- **May a name have a `#` in it?** We assume not, so `decoration rock#2 on 0` is read as a `rock`
-  that fills its cell. A comment could be made to need a space before it instead.
+- **Were any maps converted while a name was cut at its `#`?** They hold the cut name, such as `rock`
+  for `rock#2`, and may have lost the ground under it. We assume that they'll be converted again with
+  `--force`. Until then `redraw` refuses them, since their tileset no longer has that name.
 - **Must ties leave the fewest overrides possible?** We assume that few is enough. The map with rows
   `12,15,15`, `0,0,0` and `10,0,0` keeps 5 where 4 would do. An exact search could be very slow.
 
@@ -40,7 +41,8 @@
 - A map may have blank lines, spaces around its numbers and a comma after a row. An empty field, or
   rows of different widths, are refused.
 - A tileset is refused if two tiles are the same decoration on the same ground, or if a decoration
-  both fills its cell and is on a ground tile. Names are single words, and `#` starts a comment.
+  both fills its cell and is on a ground tile. Names are single words.
+- White space in a tileset is a space, a tab or a form feed. A no-break space is part of its word.
 - A decoration that fills its cell never has an override, even if no ground tile fits under it.
 - If two maps would be saved under one name, ignoring case and how an accent is encoded, nothing is
   converted.

@@ -58,6 +58,8 @@ line. `show` and `redraw` stop quietly with 141 if their reader goes away, as wi
     50 decoration reeds on 12           # tile 12 with reeds drawn on it
     60 decoration house                 # fills its cell, so it says nothing about the terrain
 
+A `#` starts a comment only at the start of a line or after white space, so `rock#2` is one name.
+
 **A converted map** is JSON, with these members:
 
 | Member | Holds |

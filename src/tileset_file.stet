@@ -10,11 +10,12 @@ import ./tileset { Corners, Decoration, Refusal, Terrain, Tile, Tileset }
 
 type Line { number: Int, words: List<Str> }
 
-// Leaves out comments and blank lines.
+// Leaves out blank lines, and comments, which begin at a word that starts with #.
 fn split_lines(text: Str) -> List<Line> {
   var lines = List<Line>()
   for index, line in text.trim_prefix("\u{feff}").lines() {
-    words = line.cut('#').0.words().list()
+    var words = line.words().list()
+    if words.find_where(word => word.starts_with("#")) is some(comment) { words.truncate(comment) }
     if not words.is_empty() { lines.push(Line { number: index + 1, words }) }
   }
 
