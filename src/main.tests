@@ -237,6 +237,21 @@ test "a bad map doesn't stop the others" with scenarios {
   })
 }
 
+test "a file of two layers is refused, but a double-spaced one isn't" with scenarios {
+  with_tool(() => {
+    write_file("layers.csv", "0,0\n0,0\n\n-1,60\n-1,-1\n")
+    write_file("spaced.csv", "\n\n0,0\r\r\n0,0\r\r\n0,60\r\r\n\n")
+    expect run_command("convert layers.csv spaced.csv -t summer -o new") == CommandResult {
+      ..not_converted(
+        "layers.csv: line 4: the rows aren't evenly spaced, and a file holds one layer"
+      ),
+      stdout: "spaced.csv: 2 by 3, 1 decoration, 0 overrides\n",
+    }
+
+    expect read_file("new/layers.terrain.json") is none
+  })
+}
+
 test "every map is converted even if nobody reads the report" with scenarios {
   with_tool(() => {
     for name in ["b", "c"] { write_file("{name}.csv", "0\n") }
