@@ -1,4 +1,4 @@
-import ./worlds { Ground, Ornament, Recipe, untidy }
+import ./worlds { Ground, Ornament, Recipe, random_gaps, untidy }
 
 fn complaint(text: Str) -> Text? {
   _ = parse(text) catch e { return e.message }
@@ -68,7 +68,9 @@ expect parse(summer).grounds.size == 32
 
 test "however a tileset is laid out, it's read as what it describes" (recipe: Recipe, seed: u64) {
   world = recipe.world()
-  tiles = parse(untidy(world.tileset_text(), " ", " # 7 decoration well", seed))
+  text = world.tileset_text()
+  gaps = random_gaps(text.lines().size, seed)
+  tiles = parse(untidy(text, " ", " # 7 decoration well", gaps, seed))
   grounds = tiles.grounds.map((tile, corners) => {
     Ground { tile, corners: corners.list().map(terrain => tiles.terrains[terrain]) }
   })

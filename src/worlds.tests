@@ -135,16 +135,32 @@ pub fn World.csv(self) -> Text {
   @rows.map(row => row.map(tile => "{tile}").join(",") + "\n").join("")
 }
 
-// The same lines as another editor might save them: indented, among blank lines, with any kind of
-// line end, and some with `suffix` after them. Blanks are added around each `separator` too.
-pub fn untidy(text: Str, separator: Str, suffix: Str, seed: u64) -> Text {
+// How many blank lines go before each of `count` lines, and then after the last.
+pub fn random_gaps(count: Size, seed: u64) -> List<Int> {
+  var rng = random.new(seed)
+  List.filled_by(count + 1, _ => rng.below(3))
+}
+
+// An LF straight after a CR would join it, and not end a line of its own.
+fn end_lines(edit rng: Rng, edit saved: Text, count: Int) {
+  for _ in 0..count {
+    saved.add(pick(edit rng, ["", " ", "\t "]))
+    saved.add(pick(edit rng, ["\r\n", "\r", if saved.ends_with("\r") { "\r\n" } else { "\n" }]))
+  }
+}
+
+// The same lines as another editor might save them: indented, among `gaps` of blank lines, with any
+// kind of line end, and some with `suffix` after them. Blanks are added around each `separator`
+// too.
+pub fn untidy(text: Str, separator: Str, suffix: Str, gaps: [Int], seed: u64) -> Text {
   var rng = random.new(seed)
   var saved = copy pick(edit rng, ["", "\u{feff}"])
-  for line in text.lines() {
+  end_lines(edit rng, edit saved, gaps[0])
+  for index, line in text.lines() {
     blank = pick(edit rng, ["", " ", "\t "])
     saved.add(blank + line.replace(separator, blank + separator + blank))
     saved.add(pick(edit rng, ["", suffix]))
-    for _ in 0..=rng.below(2) { saved.add(blank + pick(edit rng, ["\n", "\r\n", "\r"])) }
+    end_lines(edit rng, edit saved, 1 + gaps[index + 1])
   }
 
   if rng.chance(0.5) { saved.trim_end() } else { saved }
