@@ -11,9 +11,8 @@
 - **Should a changed override be refused if the new season hides it?** That happens when the
   decoration over it now fills its cell. We assume not, since the override isn't drawn, and a tile
   that's gone is let through in the same way.
-- **Can an old map's file hold several layers, or leave a cell blank?** We assume not. So grids with
-  a blank line between them are read as one tall map, and a last column that's blank in every row is
-  taken for the comma after a row. Refusing those would also refuse some harmless files.
+- **Can an old map leave a cell blank?** We assume not. So a last column that's blank in every row is
+  taken for the comma after a row.
 - **Were any maps converted while a name was cut at its `#`?** They hold the cut name, such as `rock`
   for `rock#2`, and may have lost the ground under it. We assume that they'll be converted again with
   `--force`. Until then `redraw` refuses them, since their tileset no longer has that name.
@@ -38,8 +37,12 @@
 - If several corners are equally near one with no votes, it may get the terrain of any of them.
 - A flipped or rotated tile is just another tile number, and needs its own line in the tileset.
 - A line of a map or a tileset may end with LF, CR LF or CR.
-- A map may have blank lines, spaces around its numbers and a comma after a row. An empty field, or
-  rows of different widths, are refused.
+- A map may have spaces around its numbers and a comma after a row. An empty field, or rows of
+  different widths, are refused.
+- A line of only white space is blank. Blank lines before a map's first row or after its last don't
+  count toward its spacing.
+- A map that's unevenly spaced is refused with the line number of the first row that breaks the
+  spacing. CR CR LF counts as two line ends there.
 - A tileset is refused if two tiles are the same decoration on the same ground, or if a decoration
   both fills its cell and is on a ground tile. Names are single words.
 - White space in a tileset is a space, a tab or a form feed. A no-break space is part of its word.

@@ -48,7 +48,9 @@ line. `show` and `redraw` stop quietly with 141 if their reader goes away, as wi
 
 ## Files
 
-**An old map** is a CSV file with a tile number for each cell, and -1 for an empty one.
+**An old map** is a CSV file with a tile number for each cell, and -1 for an empty one. It holds one
+layer, so it's refused unless each row is as many blank lines from the next as the first two are.
+Layers of one row each can't be told from one map, and nor can layers with no extra line between them.
 
 **A tileset** lists its terrains, and then has a line for each tile:
 
@@ -132,7 +134,8 @@ the real editor chooses the first tile, which is an open question in NOTES.md.
 **Only tested:**
 
 - Reading a tileset's description, including that its tiles stay in order.
-- Reading an old map with spaces, blank lines or other untidiness, and refusing damaged files.
+- Reading an old map with spaces, blank lines or other untidiness, and refusing damaged files and
+  unevenly spaced rows.
 - That another season's tileset finds the terrains by name, and draws the right tiles for them.
 - That a reskin is only refused when it has to be, which cell it names, and reading older maps.
 - That the JSON is as described above, which reason an override gets, and recognizing a converted

@@ -57,14 +57,25 @@ pub fn parse(text: Str) -> Grid<Tile> {
     plain_csv_has_rows(text, placed)
   }
 
-  var rows = List<List<Tile>>()
+  // `gap` counts the blank lines since the last row, and `spacing` those between the first two.
+  var rows = List<List<Tile>>(), gap = 0, spacing = 0
   for index, line in lines {
     invariant every row in rows { row.size > 0 }
     invariant every placed: Grid<Tile> {
-      if has_rows(lines, placed) { rows == placed.rows[..index] }
+      if has_rows(lines, placed) { rows == placed.rows[..index] and gap == 0 and spacing == 0 }
     }
 
-    if line.is_blank() { continue }
+    if line.is_blank() {
+      gap += 1
+      continue
+    }
+
+    if rows.size == 1 { spacing = gap }
+    if rows.size > 1 and gap != spacing {
+      fail Mistake.on_line(index + 1, "the rows aren't evenly spaced, and a file holds one layer")
+    }
+
+    gap = 0
     row = parse_row(index + 1, line)
     if rows.first() is some(first) and row.size != first.size {
       fail Mistake.on_line(index + 1, "this row is {row.size} wide, but the first is {first.size}")
