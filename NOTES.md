@@ -1,23 +1,12 @@
 # Notes
 
 ## Open questions
-- **What are the real file formats?** SPEC.md names none. Old maps are taken to be CSV grids of tile
-  numbers with one layer. The tileset and the new maps have formats of our own.
-- **Which tile does the editor choose when several have the same corners?** We assume the first one
-  in the tileset. The others are kept as overrides even if their art is identical, since redrawing
-  has to give the original tile. An editor that chose at random would need more overrides.
-- **Can the editor keep a ground override under a decoration?** We assume so, which lets every
-  decoration be lifted, even from a cell that needs an override.
 - **Should a changed override be refused if the new season hides it?** That happens when the
   decoration over it now fills its cell. We assume not, since the override isn't drawn, and a tile
   that's gone is let through in the same way.
-- **Can an old map leave a cell blank?** We assume not. So a last column that's blank in every row is
-  taken for the comma after a row.
 - **Were any maps converted while a name was cut at its `#`?** They hold the cut name, such as `rock`
   for `rock#2`, and may have lost the ground under it. We assume that they'll be converted again with
   `--force`. Until then `redraw` refuses them, since their tileset no longer has that name.
-- **Must ties leave the fewest overrides possible?** We assume that few is enough. The map with rows
-  `12,15,15`, `0,0,0` and `10,0,0` keeps 5 where 4 would do. An exact search could be very slow.
 
 ## Rules that must always hold
 1. Redrawing a converted map's saved file, with its overrides, gives my original tile in every cell.
@@ -32,6 +21,11 @@
    unless its map was converted before those corners were saved.
 
 ## Other rules
+- The formats in README.md are the right ones.
+- The editor chooses the first tile listed for a cell's corners. The others are kept as overrides,
+  even if their art is identical.
+- The editor can keep a ground override under a decoration.
+- Ties needn't leave the fewest overrides possible.
 - Only ground tiles, and decorations that are on one, count as touching a corner.
 - If no corner of a map has a vote, they all get the first terrain.
 - If several corners are equally near one with no votes, it may get the terrain of any of them.
@@ -39,6 +33,7 @@
 - A line of a map or a tileset may end with LF, CR LF or CR.
 - A map may have spaces around its numbers and a comma after a row. An empty field, or rows of
   different widths, are refused.
+- A comma after a row is never a blank cell. An empty cell is written as -1.
 - A line of only white space is blank. Blank lines before a map's first row or after its last don't
   count toward its spacing.
 - A map that's unevenly spaced is refused with the line number of the first row that breaks the

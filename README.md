@@ -128,8 +128,8 @@ themselves, and not by the converter's code.
 
 **Where the proofs stop.** They start from the tileset as it was parsed, and rely on the standard
 library's JSON. They're about runs that finish, so they don't rule out a crash or a hang: a few
-indexes and sums, and that the saved text is UTF-8, are checked at run time. They can't show that
-the real editor chooses the first tile, which is an open question in NOTES.md.
+indexes and sums, and that the saved text is UTF-8, are checked at run time. They take it as given
+that the real editor chooses the first tile.
 
 **Only tested:**
 
