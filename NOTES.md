@@ -4,9 +4,9 @@
 - **Should a changed override be refused if the new season hides it?** That happens when the
   decoration over it now fills its cell. We assume not, since the override isn't drawn, and a tile
   that's gone is let through in the same way.
-- **Were any maps converted while a name was cut at its `#`?** They hold the cut name, such as `rock`
-  for `rock#2`, and may have lost the ground under it. We assume that they'll be converted again with
-  `--force`. Until then `redraw` refuses them, since their tileset no longer has that name.
+- **Were any maps converted while a name was cut at its `#`?** They hold the cut name, such as
+  `rock` for `rock#2`, and may have lost the ground under it. We assume that they'll be converted
+  again with `--force`. Until then `redraw` refuses them, since their tileset lacks that name.
 
 ## Rules that must always hold
 1. Redrawing a converted map's saved file, with its overrides, gives my original tile in every cell.

@@ -38,6 +38,7 @@ Build it with `stet build -o tmp/terrain`, and then:
   decorations are matched by name, but **overrides keep their tile numbers**. So it refuses a map
   with an `outvoted` or `variant` override, even under a decoration, unless that number is ground
   with the same four corners, by terrain name, as when the map was converted.
+  - An override isn't drawn, or checked, if this tileset's decoration fills its cell.
   - `empty` and `undescribed` overrides keep their numbers unchecked, since nothing says what they
     looked like.
   - In a map that was saved without `kept_grounds`, the number only has to be ground. Convert it
@@ -50,7 +51,7 @@ line. `show` and `redraw` stop quietly with 141 if their reader goes away, as wi
 
 **An old map** is a CSV file with a tile number for each cell, and -1 for an empty one. It holds one
 layer, so it's refused unless each row is as many blank lines from the next as the first two are.
-Layers of one row each can't be told from one map, and nor can layers with no extra line between them.
+Layers of one row each can't be told from one map, nor can layers with no extra line between them.
 
 **A tileset** lists its terrains, and then has a line for each tile:
 
@@ -71,7 +72,11 @@ A `#` starts a comment only at the start of a line or after white space, so `roc
 | `corners` | Rows of positions in `terrains`, one wider and one higher than the map. |
 | `decorations` | A list of `{"x", "y", "name"}`. |
 | `overrides` | A list of `{"x", "y", "tile", "reason"}`. |
-| `kept_grounds` | A list of `{"tile", "corners"}`, one for each tile that an `outvoted` or `variant` override keeps. `corners` has the names of its four terrains when the map was converted, from top left to bottom right. The member is left out if the list is empty, and older maps lack it. |
+| `kept_grounds` | A list of `{"tile", "corners"}`, left out if it's empty. Older maps lack it. |
+
+`kept_grounds` has an entry for each tile that an `outvoted` or `variant` override keeps. Its
+`corners` are the names of the tile's terrains when the map was converted: top left, top right,
+bottom left and bottom right.
 
 A cell's ground is its override, or else the first ground tile in the tileset that has its four
 corners. Any decoration goes on top. An override has one of four reasons:
