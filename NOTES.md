@@ -1,15 +1,17 @@
 # Notes
 
 ## Open questions
-- **Should a changed override be refused if the new season hides it?** That happens when the
-  decoration over it now fills its cell. We assume not, since the override isn't drawn, and a tile
-  that's gone is let through in the same way.
-- **Were any maps converted while a name was cut at its `#`?** They hold the cut name, such as
-  `rock` for `rock#2`, and may have lost the ground under it. We assume that they'll be converted
-  again with `--force`. Until then `redraw` refuses them, since their tileset lacks that name.
+- **Should a map be left off the list if only an override uses a terrain that the season lacks?** We
+  assume not. It's only refused on standard error if its own grid of corners uses that terrain.
+  Otherwise the override's tile is listed as missing, like any other.
+- **How should the list name a decoration that used to fill its cell, if the season lacks it?** A
+  converted map doesn't say that it filled its cell. So we list it like any other, with a line for
+  each ground that it's on, such as `decoration house on 100`. One tile that fills its cell clears
+  them all.
 
 ## Rules that must always hold
-1. Redrawing a converted map's saved file, with its overrides, gives my original tile in every cell.
+1. Redrawing a converted map's saved file with its own tileset, labelled or not, gives my original
+   tile in every cell.
 2. A corner on which all touching tiles agree always gets that terrain.
 3. Where tiles disagree, the corner gets a terrain that as many of them show as any other.
 4. No override is kept where the editor would choose the same tile anyway.
@@ -18,7 +20,11 @@
 7. A corner with no votes gets the terrain of the nearest corner that has some.
 8. A reskin never has a tile that its tileset lacks, unless that cell was empty or undescribed.
 9. An outvoted or variant override is never drawn with other corners than its original tile had,
-   unless its map was converted before those corners were saved.
+   unless its map was converted before those corners were saved. Nor, without `--plain`, does it
+   lose its label.
+10. The list of missing tiles is whole: each cell that can't be drawn is counted under every tile
+    that it lacks, and no other cell is counted.
+11. `reskin` only replaces a different file if I ask it to, and only if that reads as a CSV map.
 
 ## Other rules
 - The formats in README.md are the right ones.
@@ -42,10 +48,23 @@
   both fills its cell and is on a ground tile. Names are single words.
 - White space in a tileset is a space, a tab or a form feed. A no-break space is part of its word.
 - A decoration that fills its cell never has an override, even if no ground tile fits under it.
+- A cell that the season's decoration fills lacks nothing, and isn't drawn plain, whatever has
+  become of the override under it.
+- A map that was converted while a name was cut at its `#` holds the cut name, such as `rock` for
+  `rock#2`. It can't be drawn until it's converted again with `--force`.
+- Labels are compared exactly, so `Worn` isn't `worn`. Tiles with different corners may share one.
+- A labelled tile that the editor chooses by itself is no override, so its label isn't remembered.
+- `--plain` only stands in for missing ground. If the season has an override's tile, but not its
+  decoration on that tile, the cell can't be drawn.
+- With `--plain`, an override whose corners no tile has is listed as `ground A B C D`, without its
+  label or number, since any tile with those corners would do.
+- If a map can't be drawn, a file that an earlier `reskin` saved for it is left as it is.
 - If two maps would be saved under one name, ignoring case and how an accent is encoded, nothing is
-  converted.
+  converted or reskinned.
 - Converting a map again succeeds without `--force` if the result is the same. An older map with
-  an outvoted or variant override isn't the same, since it lacks `kept_grounds`.
+  an outvoted or variant override isn't the same, since it lacks `kept_grounds`. Nor is a map whose
+  overrides' tiles have been labelled since.
+- Reskinning a map again succeeds without `--force` if the result is the same, byte for byte.
 - `redraw` prints nothing if the tileset can't draw some cell, and names only the first such cell,
   in reading order.
 - A report shows a control character in a name as U+FFFD. The saved map keeps the name as it is.
