@@ -31,8 +31,10 @@ type Artwork = fills_cell(Tile) | by_ground(Map<Tile, Tile>)
 pub type Tileset {
   pub readonly terrains: List<Text>,
   pub readonly grounds: Map<Tile, Corners> = Map(),
+  pub readonly labels: Map<Tile, Text> = Map(),
   pub readonly decorations: Map<Tile, Decoration> = Map(),
   first_with_corners: Map<Corners, Tile> = Map(),
+  by_label: Map<(Corners, Text), Tile> = Map(),
   artwork: Map<Text, Artwork> = Map(),
 }
   // Every terrain that a map can get has a name of its own, by which it's saved.
@@ -60,6 +62,11 @@ pub type Tileset {
   }
   claim every _, corners in @grounds { @first_with_corners.has(corners) }
   claim every corners, tile in @first_with_corners { @grounds.get(tile) == corners }
+  // Only ground has a label, and no two tiles have the same corners and label.
+  claim every tile, label in @labels {
+    @grounds.get(tile) is some(corners) and @by_label.get((corners, label)) == tile
+  }
+  claim every key, tile in @by_label { @grounds.get(tile) == key.0 and @labels.get(tile) == key.1 }
 
 pub spec fn are_distinct(names: [Text]) -> Bool {
   every j in 0..names.size {
@@ -95,7 +102,12 @@ spec fn is_drawn_as(artwork: Map<Text, Artwork>, decoration: Decoration, tile: T
   }
 }
 
-pub type Refusal = already_described | not_ground(Tile) | same_as(Tile) | with_and_without_ground
+pub type Refusal =
+  | already_described
+  | not_ground(Tile)
+  | same_as(Tile)
+  | same_label_as(Tile)
+  | with_and_without_ground
 
 pub fn Tileset.new(take terrains: List<Text>) -> Tileset {
   proved require not terrains.is_empty() and are_distinct(terrains)
@@ -116,14 +128,24 @@ pub fn Tileset.names_of(self, corners: Corners) -> CornerNames {
 
 pub fn Tileset.describes(self, tile: Tile) -> Bool { @grounds.has(tile) or @decorations.has(tile) }
 
-pub fn Tileset.add_ground(edit self, tile: Tile, corners: Corners) {
+pub fn Tileset.add_ground(edit self, tile: Tile, corners: Corners, label: Str? = none) {
   proved require corners.are_below(@terrains.size)
-  claim succeeds == not (old self).describes(tile)
+  claim fails
+    == ((old self).describes(tile)
+      or (label is some(word) and (old self).labelled(corners, word) is not none))
+
+  claim if succeeds { @labels.get(tile) == label }
   claim if succeeds {
     @grounds.entry_list() == (old @grounds).entry_list() + [MapEntry { key: tile, value: corners }]
   }
 
   if @describes(tile) { fail Refusal.already_described }
+  if label is some(word) {
+    if @labelled(corners, word) is some(other) { fail Refusal.same_label_as(other) }
+    @labels[tile] = word
+    @by_label[(corners, word)] = tile
+  }
+
   @grounds[tile] = corners
   if not @first_with_corners.has(corners) { @first_with_corners[corners] = tile }
 }
@@ -172,6 +194,15 @@ pub fn Tileset.choose(self, corners: Corners) -> Tile? {
   }
 
   @first_with_corners.get(corners)
+}
+
+// The ground tile that has these corners and this label, if there is one.
+pub fn Tileset.labelled(self, corners: Corners, label: Str) -> Tile? {
+  claim every tile: Tile {
+    (result == tile) == (@grounds.get(tile) == corners and @labels.get(tile) == label)
+  }
+
+  @by_label.get((corners, label))
 }
 
 // The tile that shows a decoration over this ground, if there is one.

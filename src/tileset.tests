@@ -4,7 +4,7 @@ const shore = Corners { top_left: 0, top_right: 0, bottom_left: 1, bottom_right:
 fn meadow() -> Tileset {
   var tiles = Tileset(["grass", "water"])
   tiles.add_ground(7, all_grass)
-  tiles.add_ground(1, all_grass)
+  tiles.add_ground(1, all_grass, "worn")
   tiles.add_ground(2, shore)
   tiles.add_decoration(40, Decoration { name: "reeds", ground: 2 })
   tiles.add_decoration(50, Decoration { name: "house", ground: none })
@@ -15,6 +15,12 @@ test "the editor chooses the first tile with the right corners" {
   expect meadow().choose(all_grass) == 7
   expect meadow().choose(shore) == 2
   expect meadow().choose(Corners { ..shore, top_left: 1 }) is none
+}
+
+test "a label is only found with its own corners" {
+  expect meadow().labelled(all_grass, "worn") == 1
+  expect meadow().labelled(all_grass, "path") is none
+  expect meadow().labelled(shore, "worn") is none
 }
 
 test "a decorated tile has the corners of its ground" {
@@ -33,6 +39,7 @@ test "a decoration needs a tile for its ground, unless it fills the cell" {
 test "tiles that couldn't be told apart are refused" {
   var tiles = meadow()
   expect tiles.add_ground(40, shore) fails :already_described
+  expect tiles.add_ground(3, all_grass, "worn") fails :same_label_as(1)
   expect tiles.add_decoration(2, Decoration { name: "well", ground: none }) fails :already_described
   expect tiles.add_decoration(41, Decoration { name: "reeds", ground: 2 }) fails :same_as(40)
   expect tiles.add_decoration(41, Decoration { name: "house", ground: none }) fails :same_as(50)

@@ -2,6 +2,7 @@
 //
 //     terrains grass water
 //     12 ground grass grass water water   # top left, top right, bottom left, bottom right
+//     40 ground grass grass grass grass as worn
 //     50 decoration reeds on 12
 //     60 decoration house
 import ./line_ends
@@ -43,20 +44,27 @@ fn Line.terrain_names(self) -> List<Text> {
   names
 }
 
-type Description = ground(Corners) | decoration(Decoration)
+fn Line.corners(self, tiles: Tileset) -> Corners {
+  require @words.size >= 6
+
+  Corners {
+    top_left: @terrain(tiles, @words[2]),
+    top_right: @terrain(tiles, @words[3]),
+    bottom_left: @terrain(tiles, @words[4]),
+    bottom_right: @terrain(tiles, @words[5]),
+  }
+}
+
+type Description = ground(Corners, label: Text?) | decoration(Decoration)
 
 fn Line.description(self, tiles: Tileset) -> Description {
   match @words {
-    [_, "ground", top_left, top_right, bottom_left, bottom_right] => :ground(Corners {
-      top_left: @terrain(tiles, top_left),
-      top_right: @terrain(tiles, top_right),
-      bottom_left: @terrain(tiles, bottom_left),
-      bottom_right: @terrain(tiles, bottom_right),
-    })
+    [_, "ground", _, _, _, _] => :ground(@corners(tiles), none)
+    [_, "ground", _, _, _, _, "as", label] => :ground(@corners(tiles), label)
     [_, "decoration", name] => :decoration(Decoration { name, ground: none })
     [_, "decoration", name, "on", ground] => :decoration(Decoration { name, ground: @tile(ground) })
     else => fail @mistake(
-      "expected \"TILE ground\" and four terrains, or \"TILE decoration NAME [on TILE]\""
+      "expected \"TILE ground\" and four terrains [as LABEL], or \"TILE decoration NAME [on TILE]\""
     )
   }
 }
@@ -67,6 +75,7 @@ fn Line.refused(self, tile: Tile, refusal: Refusal) -> Mistake {
     :not_ground(other) => "tile {other} isn't described as ground"
     :same_as(other) =>
       "tile {tile} is the same as tile {other}, so give its decoration another name"
+    :same_label_as(other) => "tile {tile} has the same corners and label as tile {other}"
     :with_and_without_ground => "a decoration can't both fill its cell and be on a ground tile"
   })
 }
@@ -82,7 +91,9 @@ pub fn parse(text: Str) -> Tileset {
   for line in lines[1..] {
     tile = line.tile(line.words[0])
     match line.description(tiles) {
-      :ground(corners) => tiles.add_ground(tile, corners) catch e { fail line.refused(tile, e) }
+      :ground(corners, label) => tiles.add_ground(tile, corners, label) catch e {
+        fail line.refused(tile, e)
+      }
       :decoration(decoration) => decorations.push((line, tile, decoration))
     }
   }

@@ -45,14 +45,38 @@ test "a name is read whole, whatever is in it, and a comment never is" (noise: T
   expect tiles.decorations.get(1) == Decoration { name, ground: 0 }
 }
 
+const malformed =
+  `line 2: expected "TILE ground" and four terrains [as LABEL], or "TILE decoration NAME [on TILE]"`
+
+test "a ground tile may end with a label of one word" {
+  tiles = parse("terrains as\n0 ground as as as as\n1 ground as as as as as as#1 # as worn")
+  expect tiles.labels == Map<Tile, Text>.of_pairs([(1, "as#1")])
+
+  ending = each("as", "as #worn", "as well worn", "worn", "is worn")
+  expect complaint("terrains a\n1 ground a a a a {ending}") == malformed
+  expect complaint("terrains a\n1 decoration house as worn") == malformed
+}
+
+test "two tiles can't have the same corners and label" {
+  text = """
+    terrains grass water
+    0 ground grass grass grass grass
+    40 ground grass grass grass grass as worn
+    45 ground water water water water as worn
+    41 ground grass grass grass grass as
+    """
+
+  expect complaint(text + " worn") == "line 5: tile 41 has the same corners and label as tile 40"
+  expect complaint(text + " Worn") is none
+}
+
 test "a mistake is reported with its line" {
   expect complaint("# nothing") == "the tileset is empty"
   expect complaint("\nterrains") == `line 2: expected "terrains NAME..." first`
   expect complaint("terrains a a") == `line 1: the terrain "a" is listed twice`
   expect complaint("terrains a\nx ground a a a a") == `line 2: "x" isn't a tile number`
   expect complaint("terrains a\n1 ground a a b a") == `line 2: "b" isn't one of the terrains`
-  expect complaint("terrains a\n1 ground a a a")
-    == `line 2: expected "TILE ground" and four terrains, or "TILE decoration NAME [on TILE]"`
+  expect complaint("terrains a\n1 ground a a a") == malformed
   expect complaint("terrains a\n1 ground a a a a\n1 ground a a a a")
     == "line 3: tile 1 is described twice"
   expect complaint("terrains a\n1 decoration x on 1") == "line 2: tile 1 isn't described as ground"
@@ -72,7 +96,8 @@ test "however a tileset is laid out, it's read as what it describes" (recipe: Re
   gaps = random_gaps(text.lines().size, seed)
   tiles = parse(untidy(text, " ", " # 7 decoration well", gaps, seed))
   grounds = tiles.grounds.map((tile, corners) => {
-    Ground { tile, corners: corners.list().map(terrain => tiles.terrains[terrain]) }
+    names = corners.list().map(terrain => tiles.terrains[terrain])
+    Ground { tile, corners: names, label: tiles.labels.get(tile) }
   })
 
   ornaments = tiles.decorations.map((tile, shown) => {

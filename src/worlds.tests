@@ -18,7 +18,7 @@ pub data Recipe {
 }
 
 // `corners` are top left, top right, bottom left and bottom right.
-pub data Ground { tile: Int, corners: List<Text> }
+pub data Ground { tile: Int, corners: List<Text>, label: Text? }
 pub data Ornament { tile: Int, name: Text, ground: Int? }
 
 pub data World {
@@ -52,13 +52,21 @@ fn shuffled_numbers(edit rng: Rng, count: Size) -> List<Int> {
 
 fn pick<T: Copy>(edit rng: Rng, items: [T]) -> T { items[rng.below(items.size)] }
 
+// A label that no tile with these corners has yet. About half of the tiles get none.
+fn World.free_label(self, edit rng: Rng, corners: [Text]) -> Text? {
+  label = pick(edit rng, names)
+  is_taken = @grounds.any(ground => ground.corners == corners and ground.label == label)
+  if is_taken or rng.chance(0.5) { none } else { label }
+}
+
 fn Recipe.tileset(self, edit rng: Rng) -> World {
   var world = World { terrains: rng.sample(names, @terrains) }
   numbers = shuffled_numbers(edit rng, @grounds * 3 + 1)
   for index in 0..@grounds {
     tile = numbers[index * 3]
     corners = List.filled_by(4, _ => pick(edit rng, world.terrains))
-    world.grounds.push(Ground { tile, corners })
+    label = world.free_label(edit rng, corners)
+    world.grounds.push(Ground { tile, corners, label })
     for offset, name in rng.sample(names, rng.below(3)) {
       world.ornaments.push(Ornament { tile: numbers[index * 3 + 1 + offset], name, ground: tile })
     }
@@ -111,6 +119,7 @@ pub fn World.next_season(self, seed: u64) -> World {
   for _ in 0..min(rng.below(4), @grounds.size) {
     edit ground = season.grounds[rng.below(@grounds.size)]
     ground.corners[rng.below(4)] = pick(edit rng, @terrains)
+    ground.label = none
   }
 
   season
@@ -118,7 +127,11 @@ pub fn World.next_season(self, seed: u64) -> World {
 
 // Half of the decorations come before their ground tiles.
 pub fn World.tileset_text(self) -> Text {
-  grounds = @grounds.map(ground => "{ground.tile} ground {ground.corners.join(" ")}\n")
+  grounds = @grounds.map(ground => {
+    label = ground.label.map(word => " as {word}") else ""
+    "{ground.tile} ground {ground.corners.join(" ")}{label}\n"
+  })
+
   ornaments = @ornaments.map(ornament => {
     on = ornament.ground.map(ground => " on {ground}") else ""
     "{ornament.tile} decoration {ornament.name}{on}\n"
