@@ -3,7 +3,7 @@ import ./grid { Grid, Point }
 import ./inference { infer_terrain }
 import ./painted { Override, PaintedMap, Reason }
 import ./promises
-import ./tileset { Corners, Tile, Tileset }
+import ./tileset { Corners, Look, Tile, Tileset }
 
 // What Tiled and most other editors write for a cell that has no tile.
 const no_tile: Tile = -1
@@ -70,7 +70,9 @@ pub fn convert(tiles: Tileset, placed: Grid<Tile>) -> PaintedMap {
       if override_for(tiles, tile, painted.corners_at(cell)) is some(override) {
         painted.overrides[cell] = override
         if tiles.grounds.get(override.tile) is some(own) {
-          _ = painted.kept_grounds.get_or_insert_by(override.tile, () => tiles.names_of(own))
+          _ = painted.kept_grounds.get_or_insert_by(override.tile, () => {
+            Look { corners: tiles.names_of(own), label: tiles.labels.get(override.tile) }
+          })
         }
       }
     }

@@ -2,7 +2,7 @@
 import json { Json }
 import ./grid { Grid, Point }
 import ./promises { draws_only_own_tiles, editors_choice }
-import ./tileset { CornerNames, Corners, Terrain, Tile, Tileset }
+import ./tileset { Corners, Look, Terrain, Tile, Tileset }
 
 // Why a cell needs an override.
 pub type Reason =
@@ -17,13 +17,13 @@ pub Reason is Json
 pub data Override { tile: Tile, reason: Reason }
 
 // `terrain` has a value for each corner, so it's one wider and one higher than the map.
-// `kept_grounds` has the corners that the overrides' ground tiles had when the map was converted.
-// It's empty for a map that was saved before those were recorded.
+// `kept_grounds` has the corners and labels that the overrides' ground tiles had when the map was
+// converted. It's empty for a map that was saved before those were recorded.
 pub data PaintedMap {
   terrain: Grid<Terrain>,
   decorations: Map<Point, Text> = Map(),
   overrides: Map<Point, Override> = Map(),
-  kept_grounds: Map<Tile, CornerNames> = Map(),
+  kept_grounds: Map<Tile, Look> = Map(),
 } where terrain.width > 0 and terrain.height > 0
 
 pub fn PaintedMap.width(self) -> Size { @terrain.width - 1 }
@@ -54,7 +54,7 @@ pub fn PaintedMap.can_draw(self, tiles: Tileset, kept: Override) -> Bool {
   if kept.reason is :empty | :undescribed { return true }
   corners = tiles.grounds.get(kept.tile) else return false
   original = @kept_grounds.get(kept.tile) else return true
-  tiles.names_of(corners) == original
+  tiles.names_of(corners) == original.corners
 }
 
 pub fn PaintedMap.ground_at(self, tiles: Tileset, cell: Point) -> Tile? {

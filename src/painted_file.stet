@@ -9,14 +9,14 @@ import ./json_layout
 import ./mistake { Mistake }
 import ./painted { Override, PaintedMap, Reason }
 import ./promises
-import ./tileset { CornerNames, Terrain, Tile, Tileset }
+import ./tileset { CornerNames, Look, Terrain, Tile, Tileset }
 
 const format_name = "terrain-map/1"
 
 data Heading is Json { format: Text }
 data SavedDecoration is Json { x: Int, y: Int, name: Text }
 data SavedOverride is Json { x: Int, y: Int, tile: Tile, reason: Reason }
-data SavedGround is Json { tile: Tile, corners: CornerNames }
+data SavedGround is Json { tile: Tile, corners: CornerNames, label: Text? }
 
 // Each of `corners` is a position in `terrains`.
 data SavedMap {
@@ -52,9 +52,10 @@ spec fn SavedMap.has_overrides(self, overrides: Map<Point, Override>) -> Bool {
   }
 }
 
-spec fn SavedMap.has_kept_grounds(self, grounds: Map<Tile, CornerNames>) -> Bool {
+spec fn SavedMap.has_kept_grounds(self, grounds: Map<Tile, Look>) -> Bool {
   @kept_grounds.size == grounds.size and every i, entry in grounds.entry_list() {
-    @kept_grounds[i] == SavedGround { tile: entry.key, corners: entry.value }
+    look = entry.value
+    @kept_grounds[i] == SavedGround { tile: entry.key, corners: look.corners, label: look.label }
   }
 }
 
@@ -84,13 +85,17 @@ fn SavedMap.new(tiles: Tileset, painted: PaintedMap) -> SavedMap {
     SavedOverride { x: cell.x, y: cell.y, tile: kept.tile, reason: kept.reason }
   })
 
+  kept_grounds = painted.kept_grounds.map((tile, look) => {
+    SavedGround { tile, corners: look.corners, label: look.label }
+  })
+
   SavedMap {
     format: format_name,
     terrains: tiles.terrains,
     corners: painted.terrain.rows.map(row => row.map(terrain => Int(terrain))),
     decorations,
     overrides,
-    kept_grounds: painted.kept_grounds.map((tile, corners) => { SavedGround { tile, corners } }),
+    kept_grounds,
   }
 }
 
@@ -217,7 +222,7 @@ fn SavedMap.restore(self, tiles: Tileset) -> PaintedMap {
       fail Mistake { message: "there's more than one kept ground for tile {ground.tile}" }
     }
 
-    painted.kept_grounds[ground.tile] = ground.corners
+    painted.kept_grounds[ground.tile] = Look { corners: ground.corners, label: ground.label }
   }
 
   painted

@@ -1,5 +1,5 @@
 import ./convert { convert }
-import ./samples { SmallMap, map_of, summer }
+import ./samples { SmallMap, map_of, summer, summer_text }
 import ./tileset_file
 
 const sample_text = """
@@ -29,6 +29,17 @@ expect is_converted_map(sample_text)
 // Otherwise, converting such a map again would differ from its older file, and need --force.
 test "a map with no ground overrides has no member for their corners" {
   expect not write(summer(), convert(summer(), map_of("50,-1,99"))).contains("kept_grounds")
+}
+
+test "only an override's label is saved, and without one the file is as it always was" {
+  grass = "ground grass grass grass grass"
+  (tile, member) = each((0, ""), (40, `,"label":"worn"`))
+  text =
+    summer_text.replace("\n0  ", "\n0 ").replace("\n{tile} {grass}", "\n{tile} {grass} as worn")
+  tiles = tileset_file.parse(text)
+  expect tiles.labels.keys() == [tile]
+  expect write(tiles, convert(tiles, map_of("53,2")))
+    == sample_text.replace(`"grass"]}`, "\"grass\"]{member}}")
 }
 
 test "other files aren't taken for converted maps" {

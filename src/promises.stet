@@ -141,10 +141,12 @@ pub spec fn draws_only_own_tiles(tiles: Tileset, painted: PaintedMap, drawn: Gri
   }
 }
 
-// The map has the true corners of each ground tile that an override keeps.
+// The map has the true corners and label of each ground tile that an override keeps.
 pub spec fn records_kept_grounds(tiles: Tileset, painted: PaintedMap) -> Bool {
-  (every tile, names in painted.kept_grounds {
-    tiles.grounds.get(tile) is some(corners) and names == tiles.names_of(corners)
+  (every tile, look in painted.kept_grounds {
+    tiles.grounds.get(tile) is some(corners)
+      and look.corners == tiles.names_of(corners)
+      and look.label == tiles.labels.get(tile)
   })
     and every cell: Point {
       if painted.overrides.get(cell) is some(kept) and tiles.grounds.has(kept.tile) {

@@ -22,7 +22,7 @@ fn corner_names(tiles: Tileset, corners: Corners) -> Text { spelled(tiles.names_
 
 fn difference(tiles: Tileset, painted: PaintedMap, tile: Tile) -> Text {
   if painted.kept_grounds.get(tile) is some(original) and tiles.grounds.get(tile) is some(corners) {
-    return "was \"{spelled(original)}\", but is \"{corner_names(tiles, corners)}\""
+    return "was \"{spelled(original.corners)}\", but is \"{corner_names(tiles, corners)}\""
   }
 
   "isn't ground"

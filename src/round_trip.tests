@@ -6,7 +6,7 @@ import ./worlds { Recipe, World }
 
 data Lifted is Json { x: Int, y: Int, name: Text }
 data Kept is Json { x: Int, y: Int, tile: Int, reason: Text }
-data KeptGround is Json { tile: Int, corners: List<Text> }
+data KeptGround is Json { tile: Int, corners: List<Text>, label: Text? }
 
 data EditorMap is Json {
   format: Text,
@@ -71,14 +71,14 @@ test "each saved override is needed, and gives the right reason" (recipe: Recipe
   }
 }
 
-test "the corners of each override's ground tile are saved once, and no others" (recipe: Recipe) {
+test "each override's corners and label are saved once, and no others" (recipe: Recipe) {
   world = recipe.world()
   saved = open_in_editor(world)
   used = world.grounds.filter(ground => saved.overrides.any(kept => kept.tile == ground.tile))
   expect saved.kept_grounds.sorted_by(ground => ground.tile)
-    == used
-      .sorted_by(ground => ground.tile)
-      .map(ground => { KeptGround { tile: ground.tile, corners: ground.corners } })
+    == used.sorted_by(ground => ground.tile).map(ground => {
+      KeptGround { tile: ground.tile, corners: ground.corners, label: ground.label }
+    })
 }
 
 test "each saved corner has the most votes, or else the nearest terrain" (recipe: Recipe) {

@@ -22,6 +22,9 @@ pub spec fn Corners.are_below(self, limit: Int) -> Bool {
 // The terrains' names, in the order of `Corners.list`. These mean the same in every tileset.
 pub type CornerNames = [Text; 4]
 
+// What a ground tile shows, in terms by which another season's tileset can find it.
+pub data Look { corners: CornerNames, label: Text? }
+
 // What a decoration's tile shows. It has no `ground` if it fills its cell, as a house does.
 pub data Decoration { name: Text, ground: Tile? }
 

@@ -27,7 +27,7 @@ proof fn overrides_keep_corners(
         and own.described_corners(placed.at(cell)) is some(corners) {
       own.grounds.get(kept.tile) == corners
         and kept.reason is :outvoted | :variant
-        and restored.kept_grounds.get(kept.tile) == own.names_of(corners)
+        and restored.kept_grounds.get(kept.tile)?.corners == own.names_of(corners)
     }
   }
 }
