@@ -149,13 +149,16 @@ fn water_became_cliff() -> CommandResult {
   reused("(1, 1)", 15, "water water water water", "cliff cliff cliff cliff")
 }
 
-test "a reskin refuses an override whose number now means other ground" with scenarios {
+const meadow_in_winter = "0,0,0,40\n0,35,0,0\n0,0,0,0\n"
+
+test "an override is never drawn by a number that now means other ground" with scenarios {
   with_seasons(() => {
     expect run_command(convert_meadow) == CommandResult {
       stdout: "meadow.csv: 4 by 3, 0 decorations, 2 overrides (1 outvoted, 1 variant)\n",
     }
 
-    expect run_command("redraw {meadow_output} -t winter") == water_became_cliff()
+    expect run_command("redraw {meadow_output} -t winter")
+      == CommandResult { stdout: meadow_in_winter }
     expect run_command("redraw {meadow_output} -t autumn")
       == reused("(3, 0)", 40, "grass grass grass grass", "grass grass grass water")
 
@@ -166,14 +169,19 @@ test "a reskin refuses an override whose number now means other ground" with sce
   })
 }
 
-test "an override is checked under a decoration, unless that now fills the cell" with scenarios {
+test "a decoration goes on the tile that its override follows, or hides it" with scenarios {
   with_seasons(() => {
     add_lines("summer", "50 decoration rock on 15\n")
     write_file("meadow.csv", "0,0,0\n0,50,0\n0,0,0\n")
     expect run_command(convert_meadow).exit_code == 0
 
-    add_lines("winter", "50 decoration rock on 15\n51 decoration rock on 35\n")
-    expect run_command("redraw {meadow_output} -t winter") == water_became_cliff()
+    add_lines("winter", "50 decoration rock on 15\n")
+    expect run_command("redraw {meadow_output} -t winter")
+      == failure("{meadow_output}: cell (1, 1) needs a tile for \"decoration rock on 35\"")
+
+    add_lines("winter", "51 decoration rock on 35\n")
+    expect run_command("redraw {meadow_output} -t winter")
+      == CommandResult { stdout: "0,0,0\n0,51,0\n0,0,0\n" }
 
     write_file("spring", season("grass cliff", [(0, "grass"), (15, "cliff")]) + "7 decoration rock")
     expect run_command("redraw {meadow_output} -t spring")
@@ -188,7 +196,8 @@ test "the ground under a decoration with a # in its name is kept" with scenarios
     write_file("meadow.csv", "0,0,0\n0,50,0\n0,0,0\n")
     expect run_command(convert_meadow)
       == CommandResult { stdout: "meadow.csv: 3 by 3, 1 decoration, 1 override (1 outvoted)\n" }
-    expect run_command("redraw {meadow_output} -t winter") == water_became_cliff()
+    expect run_command("redraw {meadow_output} -t winter")
+      == CommandResult { stdout: "0,0,0\n0,51,0\n0,0,0\n" }
   })
 }
 
@@ -220,8 +229,85 @@ test "an older converted map draws as it did, until it's converted again" with s
     shown = run_command("show {meadow_output} -t winter")
     expect run_command(convert_meadow).exit_code == 1
     expect run_command("{convert_meadow} --force").exit_code == 0
-    expect run_command("redraw {meadow_output} -t winter") == water_became_cliff()
+    expect run_command("redraw {meadow_output} -t winter")
+      == CommandResult { stdout: meadow_in_winter }
     expect run_command("show {meadow_output} -t winter") == CommandResult { stdout: shown.stdout }
+  })
+}
+
+const labelled_summer = """
+  terrains grass water
+  0 ground grass grass grass grass
+  12 ground grass grass water water
+  15 ground water water water water
+  40 ground grass grass grass grass as worn
+  41 ground grass grass grass grass as path
+  42 ground grass grass grass grass
+  50 decoration rock on 0
+  51 decoration rock on 15
+  52 decoration flowers on 40
+  60 decoration house
+  """
+
+// This has every tile, under other numbers or labels.
+const labelled_winter = """
+  terrains water grass
+  100 ground grass grass grass grass
+  112 ground grass grass water water
+  115 ground water water water water
+  15 ground water water grass grass
+  40 ground grass grass grass grass as path
+  41 ground grass grass grass grass as worn
+  42 ground grass grass grass grass as drift
+  151 decoration rock on 115
+  152 decoration flowers on 41
+  160 decoration house
+  """
+
+// This lacks the worn grass and tile 42.
+const labelled_spring = """
+  terrains grass water
+  300 ground grass grass grass grass
+  312 ground grass grass water water
+  315 ground water water water water
+  341 ground grass grass grass grass as path
+  351 decoration rock on 315
+  352 decoration flowers on 300
+  360 decoration house
+  """
+
+const meadow = "maps/meadow.terrain.json"
+const shore = "maps/shore.terrain.json"
+const winter_meadow = "100,100,100,41\n100,151,100,40\n100,100,100,152\n"
+const winter_shore = "41,42,160\n112,112,112\n115,115,115\n"
+
+// Starts with two converted maps that have labelled overrides.
+fn with_levels(scene: fn()) {
+  with_tool(() => {
+    write_file("summer.tiles", labelled_summer)
+    write_file("seasons/winter.tiles", labelled_winter)
+    write_file("seasons/spring.tiles", labelled_spring)
+    write_file("meadow.csv", "0,0,0,40\n0,51,0,41\n0,0,0,52\n")
+    write_file("shore.csv", "40,42,60\n12,12,12\n15,15,15\n")
+    expect run_command("convert meadow.csv shore.csv --tiles summer.tiles --out maps")
+      == CommandResult {
+        stdout: "meadow.csv: 4 by 3, 2 decorations, 4 overrides (1 outvoted, 3 variant)\n"
+          + "shore.csv: 3 by 3, 1 decoration, 2 overrides (2 variant)\n",
+      }
+
+    scene()
+  })
+}
+
+test "an override follows its label, and one without a label keeps its number" with scenarios {
+  with_levels(() => {
+    expect run_command("redraw {meadow} --tiles seasons/winter.tiles")
+      == CommandResult { stdout: winter_meadow }
+    expect run_command("redraw {shore} --tiles seasons/winter.tiles")
+      == CommandResult { stdout: winter_shore }
+    expect run_command("redraw {meadow} --tiles seasons/spring.tiles") == failure(
+      "{meadow}: cell (3, 0) needs a tile for \"ground grass grass grass grass as worn\""
+    )
   })
 }
 

@@ -49,17 +49,28 @@ pub fn PaintedMap.automatic_ground(self, tiles: Tileset, cell: Point) -> Tile? {
   tiles.choose(@corners_at(cell))
 }
 
-// A tile that was ground in the map's own season has to be the same ground in this one.
-pub fn PaintedMap.can_draw(self, tiles: Tileset, kept: Override) -> Bool {
-  if kept.reason is :empty | :undescribed { return true }
-  corners = tiles.grounds.get(kept.tile) else return false
-  original = @kept_grounds.get(kept.tile) else return true
-  tiles.names_of(corners) == original.corners
+// The tile that an override stands for in this tileset, whose numbers may not be the map's own.
+pub fn PaintedMap.follow(self, tiles: Tileset, kept: Override) -> Tile? {
+  if kept.reason is :empty | :undescribed { return kept.tile }
+  look = @kept_grounds.get(kept.tile)
+    else return if tiles.grounds.has(kept.tile) { kept.tile } else { none }
+
+  if look.label is some(label) {
+    return tiles.labelled(try tiles.corners_named(look.corners), label)
+  }
+
+  if tiles.grounds.get(kept.tile) is some(corners) and tiles.names_of(corners) == look.corners {
+    return kept.tile
+  }
+
+  // A variant was placed for its art, which only its number identifies.
+  if kept.reason is :variant { return none }
+  tiles.choose(try tiles.corners_named(look.corners))
 }
 
 pub fn PaintedMap.ground_at(self, tiles: Tileset, cell: Point) -> Tile? {
   kept = @overrides.get(cell) else return @automatic_ground(tiles, cell)
-  if @can_draw(tiles, kept) { kept.tile } else { none }
+  @follow(tiles, kept)
 }
 
 // The tile that a cell shows if it has this ground. Returns none if the tileset has no such tile.

@@ -30,7 +30,11 @@ fn difference(tiles: Tileset, painted: PaintedMap, tile: Tile) -> Text {
 
 // Says which tile an artist would have to add for a cell to be drawn.
 pub fn missing_tile(tiles: Tileset, painted: PaintedMap, cell: Point) -> Text {
-  if painted.overrides.get(cell) is some(kept) and not painted.can_draw(tiles, kept) {
+  if painted.overrides.get(cell) is some(kept) and painted.follow(tiles, kept) is none {
+    if painted.kept_grounds.get(kept.tile) is some(look) and look.label is some(label) {
+      return "cell {cell} needs a tile for \"ground {spelled(look.corners)} as {label}\""
+    }
+
     fault = difference(tiles, painted, kept.tile)
     return "cell {cell} keeps tile {kept.tile}, which {fault} in this tileset"
   }

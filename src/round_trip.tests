@@ -1,40 +1,9 @@
 // These tests read a saved map as the editor would, by README.md's description of the format.
-import json { Json }
+import json
+import ./editor { EditorMap, KeptGround }
 import ./painted { NoTile }
 import ./tileset_file
-import ./worlds { Recipe, World }
-
-data Lifted is Json { x: Int, y: Int, name: Text }
-data Kept is Json { x: Int, y: Int, tile: Int, reason: Text }
-data KeptGround is Json { tile: Int, corners: List<Text>, label: Text? }
-
-data EditorMap is Json {
-  format: Text,
-  terrains: List<Text>,
-  corners: List<List<Int>>,
-  decorations: List<Lifted>,
-  overrides: List<Kept>,
-  kept_grounds: List<KeptGround> = [],
-}
-
-fn EditorMap.terrain_at(self, x: Int, y: Int) -> Text { @terrains[@corners[y][x]] }
-
-fn EditorMap.corners_of(self, x: Int, y: Int) -> List<Text> {
-  [@terrain_at(x, y), @terrain_at(x + 1, y), @terrain_at(x, y + 1), @terrain_at(x + 1, y + 1)]
-}
-
-fn EditorMap.decoration_at(self, x: Int, y: Int) -> Text? {
-  @decorations.first_where(lifted => lifted.x == x and lifted.y == y)?.name
-}
-
-fn EditorMap.draw(self, world: World) -> List<List<Int?>> {
-  List.filled_by(@corners.size - 1, y => List.filled_by(@corners[0].size - 1, x => {
-    ground = @overrides.first_where(kept => kept.x == x and kept.y == y)?.tile
-      else world.first_fitting(@corners_of(x, y))
-
-    world.draw(ground, @decoration_at(x, y))
-  }))
-}
+import ./worlds { Ground, Recipe, World }
 
 fn saved_text(world: World) -> Text {
   tiles = tileset_file.parse(world.tileset_text())
@@ -122,32 +91,33 @@ test "a tileset in another order redraws a saved map as the editor would" (recip
   expect redrawn.rows == open_in_editor(summer).draw(winter)
 }
 
-// The first cell in reading order that has no tile, or whose override's corners have changed.
-fn EditorMap.first_refused(self, own: World, season: World) -> Point? {
-  for y, row in @draw(season) {
-    for x, tile in row {
-      kept = @overrides.first_where(kept => kept.x == x and kept.y == y)?.tile
-      has_changed = own.corners_of(kept) is some(before) and season.corners_of(kept) != before
-      if tile is none or has_changed { return Point { x, y } }
-    }
+fn first_gap(rows: [List<Int?>]) -> Point? {
+  for y, row in rows {
+    if row.find(none) is some(x) { return Point { x, y } }
   }
 
   none
 }
 
-test "a reskin is refused at the first override that changed" (recipe: Recipe, seed: u64) {
+test "a reskin follows each override, or names the first gap" (recipe: Recipe, seed: u64) {
   summer = recipe.world()
   winter = summer.next_season(seed)
-  saved = open_in_editor(summer)
+  expected = open_in_editor(summer).reskin(winter)
   own = tileset_file.parse(summer.tileset_text())
   season = tileset_file.parse(winter.tileset_text())
   placed = placed_file.parse(summer.csv())
-  refused = saved.first_refused(summer, winter)
   drawn = convert_and_reskin(own, placed, season) catch NoTile(gap) {
-    expect gap.cell == refused
+    expect gap.cell == first_gap(expected)
     return
   }
 
-  expect refused is none
-  expect drawn.rows.map(row => row.map(tile => some(tile))) == saved.draw(winter)
+  expect drawn.rows.map(row => row.map(tile => some(tile))) == expected
+}
+
+test "a map comes back as it was if its tileset has gained labels since" (recipe: Recipe) {
+  labelled = recipe.world()
+  grounds = labelled.grounds.map(ground => { Ground { ..ground, label: none } })
+  own = tileset_file.parse(World { ..labelled, grounds }.tileset_text())
+  placed = placed_file.parse(labelled.csv())
+  expect convert_and_reskin(own, placed, tileset_file.parse(labelled.tileset_text())) == placed
 }

@@ -129,6 +129,16 @@ pub fn Tileset.names_of(self, corners: Corners) -> CornerNames {
   ]
 }
 
+// Returns none if this tileset lacks one of the terrains.
+pub fn Tileset.corners_named(self, names: CornerNames) -> Corners? {
+  Corners {
+    top_left: try @terrain_named(names[0]),
+    top_right: try @terrain_named(names[1]),
+    bottom_left: try @terrain_named(names[2]),
+    bottom_right: try @terrain_named(names[3]),
+  }
+}
+
 pub fn Tileset.describes(self, tile: Tile) -> Bool { @grounds.has(tile) or @decorations.has(tile) }
 
 pub fn Tileset.add_ground(edit self, tile: Tile, corners: Corners, label: Str? = none) {

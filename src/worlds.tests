@@ -112,14 +112,50 @@ pub fn Recipe.world(self) -> World {
   world
 }
 
-// The same tiles, with the terrains in another order, and up to three corners repainted.
+// Exchanges two numbers, either of which may be unused.
+fn World.swap_numbers(edit self, a: Int, b: Int) {
+  for edit ground in @grounds { ground.tile = swapped(ground.tile, a, b) }
+  for edit ornament in @ornaments {
+    ornament.tile = swapped(ornament.tile, a, b)
+    ornament.ground = ornament.ground.map(tile => swapped(tile, a, b))
+  }
+}
+
+fn swapped(tile: Int, a: Int, b: Int) -> Int {
+  if tile == a { b } else if tile == b { a } else { tile }
+}
+
+// Makes one of the changes that artists make between seasons.
+fn World.revise(edit self, edit rng: Rng) {
+  at = rng.below(@grounds.size)
+  tile = @grounds[at].tile
+  match rng.below(8) {
+    0 => {
+      @grounds[at].corners[rng.below(4)] = pick(edit rng, @terrains)
+      @grounds[at].label = none
+    }
+    1 => @grounds[at].label = @free_label(edit rng, @grounds[at].corners)
+    2 => @swap_numbers(tile, pick(edit rng, @grounds).tile)
+    3 => @swap_numbers(tile, rng.below(2000))
+    4 => rng.shuffle(edit @grounds)
+    5 => {
+      @grounds.retain(ground => ground.tile != tile)
+      @ornaments.retain(ornament => ornament.ground != tile)
+    }
+    6 => if not @ornaments.is_empty() { _ = @ornaments.remove(rng.below(@ornaments.size)) }
+    else => if rng.choice(@ornaments) is some(filling) {
+      @ornaments.retain(ornament => ornament.name != filling.name)
+      @ornaments.push(Ornament { ..filling, ground: none })
+    }
+  }
+}
+
+// The same world, with the terrains in another order, and none, a few or many of its tiles revised.
 pub fn World.next_season(self, seed: u64) -> World {
   var rng = random.new(seed), season = copy self
   rng.shuffle(edit season.terrains)
-  for _ in 0..min(rng.below(4), @grounds.size) {
-    edit ground = season.grounds[rng.below(@grounds.size)]
-    ground.corners[rng.below(4)] = pick(edit rng, @terrains)
-    ground.label = none
+  for _ in 0..rng.below(pick(edit rng, [4, 40])) {
+    if not season.grounds.is_empty() { season.revise(edit rng) }
   }
 
   season

@@ -1,0 +1,60 @@
+// A saved map as README.md describes it, and a slow model of how it's drawn. This calls none of the
+// program's code.
+import json { Json }
+import ./worlds { World }
+
+pub data Lifted is Json { x: Int, y: Int, name: Text }
+pub data Kept is Json { x: Int, y: Int, tile: Int, reason: Text }
+pub data KeptGround is Json { tile: Int, corners: List<Text>, label: Text? }
+
+pub data EditorMap is Json {
+  format: Text,
+  terrains: List<Text>,
+  corners: List<List<Int>>,
+  decorations: List<Lifted>,
+  overrides: List<Kept>,
+  kept_grounds: List<KeptGround> = [],
+}
+
+pub fn EditorMap.terrain_at(self, x: Int, y: Int) -> Text { @terrains[@corners[y][x]] }
+
+pub fn EditorMap.corners_of(self, x: Int, y: Int) -> List<Text> {
+  [@terrain_at(x, y), @terrain_at(x + 1, y), @terrain_at(x, y + 1), @terrain_at(x + 1, y + 1)]
+}
+
+pub fn EditorMap.decoration_at(self, x: Int, y: Int) -> Text? {
+  @decorations.first_where(lifted => lifted.x == x and lifted.y == y)?.name
+}
+
+pub fn EditorMap.draw(self, world: World) -> List<List<Int?>> {
+  List.filled_by(@corners.size - 1, y => List.filled_by(@corners[0].size - 1, x => {
+    ground = @overrides.first_where(kept => kept.x == x and kept.y == y)?.tile
+      else world.first_fitting(@corners_of(x, y))
+
+    world.draw(ground, @decoration_at(x, y))
+  }))
+}
+
+// The season's ground for a cell, by README.md's rules.
+fn EditorMap.ground_in(self, season: World, x: Int, y: Int) -> Int? {
+  kept = @overrides.first_where(kept => kept.x == x and kept.y == y)
+    else return season.first_fitting(@corners_of(x, y))
+
+  if kept.reason is "empty" | "undescribed" { return kept.tile }
+  saved = @kept_grounds.first_where(saved => saved.tile == kept.tile)
+    else return season.grounds.first_where(ground => ground.tile == kept.tile)?.tile
+
+  fitting = season.grounds.filter(ground => ground.corners == saved.corners)
+  if saved.label is not none {
+    return fitting.first_where(own => own.label == saved.label)?.tile
+  }
+
+  if fitting.any(ground => ground.tile == kept.tile) { return kept.tile }
+  if kept.reason == "outvoted" { fitting.first()?.tile } else { none }
+}
+
+pub fn EditorMap.reskin(self, season: World) -> List<List<Int?>> {
+  List.filled_by(@corners.size - 1, y => List.filled_by(@corners[0].size - 1, x => {
+    season.draw(@ground_in(season, x, y), @decoration_at(x, y))
+  }))
+}
