@@ -35,26 +35,37 @@ pub fn EditorMap.draw(self, world: World) -> List<List<Int?>> {
   }))
 }
 
-// The season's ground for a cell, by README.md's rules.
-fn EditorMap.ground_in(self, season: World, x: Int, y: Int) -> Int? {
-  kept = @overrides.first_where(kept => kept.x == x and kept.y == y)
-    else return season.first_fitting(@corners_of(x, y))
+type Choice = own(Int) | plain(Int) | missing
 
-  if kept.reason is "empty" | "undescribed" { return kept.tile }
-  saved = @kept_grounds.first_where(saved => saved.tile == kept.tile)
-    else return season.grounds.first_where(ground => ground.tile == kept.tile)?.tile
-
-  fitting = season.grounds.filter(ground => ground.corners == saved.corners)
-  if saved.label is not none {
-    return fitting.first_where(own => own.label == saved.label)?.tile
-  }
-
-  if fitting.any(ground => ground.tile == kept.tile) { return kept.tile }
-  if kept.reason == "outvoted" { fitting.first()?.tile } else { none }
+fn found(tile: Int?) -> Choice {
+  if tile is some(number) { :own(number) } else { :missing }
 }
 
-pub fn EditorMap.reskin(self, season: World) -> List<List<Int?>> {
+// The season's ground for a cell, by README.md's rules.
+fn EditorMap.ground_in(self, season: World, x: Int, y: Int, plain: Bool) -> Choice {
+  kept = @overrides.first_where(kept => kept.x == x and kept.y == y)
+    else return found(season.first_fitting(@corners_of(x, y)))
+
+  if kept.reason is "empty" | "undescribed" { return :own(kept.tile) }
+  saved = @kept_grounds.first_where(saved => saved.tile == kept.tile)
+    else return found(season.grounds.first_where(ground => ground.tile == kept.tile)?.tile)
+
+  fitting = season.grounds.filter(ground => ground.corners == saved.corners)
+  own = fitting.first_where(ground => {
+    if saved.label is none { ground.tile == kept.tile } else { ground.label == saved.label }
+  })
+
+  if own is some(ground) { return :own(ground.tile) }
+  if saved.label is none and kept.reason == "outvoted" { return found(fitting.first()?.tile) }
+  if plain and fitting.first() is some(first) { :plain(first.tile) } else { :missing }
+}
+
+fn Choice.tile(self) -> Int? {
+  if self is :own(tile) | :plain(tile) { tile } else { none }
+}
+
+pub fn EditorMap.reskin(self, season: World, plain: Bool) -> List<List<Int?>> {
   List.filled_by(@corners.size - 1, y => List.filled_by(@corners[0].size - 1, x => {
-    season.draw(@ground_in(season, x, y), @decoration_at(x, y))
+    season.draw(@ground_in(season, x, y, plain).tile(), @decoration_at(x, y))
   }))
 }

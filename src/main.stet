@@ -27,9 +27,9 @@ claim before saving.save_map(_, _, _, force) {
 
 // Converts hand-tiled maps into terrain for an editor that chooses its own edge tiles.
 type Command =
-  | convert(maps: Maps, ConvertOptions)  // convert CSV maps, each to DIR/NAME.terrain.json
-  | show(map: cli.File, ReadOptions)     // mark and explain a converted map's overrides
-  | redraw(map: cli.File, ReadOptions)   // print a converted map's tiles as CSV
+  | convert(maps: Maps, ConvertOptions)   // convert CSV maps, each to DIR/NAME.terrain.json
+  | show(map: cli.File, ReadOptions)      // mark and explain a converted map's overrides
+  | redraw(map: cli.File, RedrawOptions)  // print a converted map's tiles as CSV
 
 type Maps = List<cli.File> where it.size > 0
 
@@ -43,9 +43,15 @@ data ReadOptions {
   tiles: cli.File,  // the description of each tile
 }
 
+data RedrawOptions {
+  tiles: cli.File,  // the description of each tile
+  plain: Bool,      // if an override's tile is missing, draw the first that has its corners
+}
+
 Command is cli.Cli
 ConvertOptions is cli.Cli { tiles as "-t --tiles FILE", out as "-o --out DIR" }
 ReadOptions is cli.Cli { tiles as "-t --tiles FILE" }
+RedrawOptions is cli.Cli { tiles as "-t --tiles FILE" }
 
 fn load<T: Owned>(file: cli.File, parse: fn(Str) -> T fails Mistake) -> T {
   text = io.read_text(file.path())
@@ -144,23 +150,25 @@ fn show_file(map: cli.File, options: ReadOptions) {
   io.with_stdout(add => add(report.overview(tiles, painted)))
 }
 
-fn redraw_file(map: cli.File, options: ReadOptions) {
+fn redraw_file(map: cli.File, options: RedrawOptions) {
   // What's printed is the drawing of the map that was read.
   claim if succeeds {
     last io.read_text(path, _) returned text
       and identical(path, map.path())
       and last painted_file.parse(tiles, parsed) returned painted
       and parsed == text
-      and last PaintedMap.redraw(drawn, used) returned placed
+      and last PaintedMap.redraw(drawn, used, plain) returned placed
       and identical(drawn, painted)
       and identical(used, tiles)
+      and plain == options.plain
       and io.printed() == placed_file.write(placed).bytes
   }
 
   tiles = load(options.tiles, tileset_file.parse)
   painted = load(map, text => painted_file.parse(tiles, text))
-  placed = painted.redraw(tiles) catch NoTile(gap) {
-    fail Mistake { message: report.missing_tile(tiles, painted, gap.cell) }.in_file(map.text())
+  placed = painted.redraw(tiles, options.plain) catch NoTile(gap) {
+    message = report.missing_tile(tiles, painted, gap.cell, options.plain)
+    fail Mistake { message }.in_file(map.text())
   }
 
   io.with_stdout(add => add(placed_file.write(placed)))

@@ -311,6 +311,35 @@ test "an override follows its label, and one without a label keeps its number" w
   })
 }
 
+const plain_meadow = "300,300,300,300\n300,351,300,341\n300,300,300,352\n"
+
+test "--plain draws the first tile with an override's corners, if its own is missing"
+    with scenarios {
+  with_levels(() => {
+    expect run_command("redraw {meadow} --tiles seasons/spring.tiles --plain")
+      == CommandResult { stdout: plain_meadow }
+    expect run_command("redraw {meadow} --tiles seasons/winter.tiles --plain")
+      == CommandResult { stdout: winter_meadow }
+    expect run_command("show {meadow} --tiles seasons/spring.tiles --plain").exit_code == 2
+  })
+}
+
+test "--plain doesn't give up an override's own tile to find its decoration" with scenarios {
+  with_levels(() => {
+    add_lines("seasons/spring.tiles", "\n340 ground grass grass grass grass as worn")
+    expect run_command("redraw {meadow} --tiles seasons/spring.tiles --plain")
+      == failure("{meadow}: cell (3, 2) needs a tile for \"decoration flowers on 340\"")
+  })
+}
+
+test "--plain asks for any tile with the corners, if there's none" with scenarios {
+  with_levels(() => {
+    write_file("flood", season("grass water", [(40, "water")]))
+    expect run_command("redraw {shore} --tiles flood --plain")
+      == failure("{shore}: cell (0, 0) needs a tile for \"ground grass grass grass grass\"")
+  })
+}
+
 test "a bad map doesn't stop the others" with scenarios {
   with_tool(() => {
     expect run_command("convert bad.csv lake.csv -t summer --out new") == CommandResult {

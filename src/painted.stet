@@ -68,9 +68,16 @@ pub fn PaintedMap.follow(self, tiles: Tileset, kept: Override) -> Tile? {
   tiles.choose(try tiles.corners_named(look.corners))
 }
 
-pub fn PaintedMap.ground_at(self, tiles: Tileset, cell: Point) -> Tile? {
+// What `--plain` draws for an override whose own tile is missing.
+fn PaintedMap.stand_in(self, tiles: Tileset, kept: Override) -> Tile? {
+  look = try @kept_grounds.get(kept.tile)
+  tiles.choose(try tiles.corners_named(look.corners))
+}
+
+pub fn PaintedMap.ground_at(self, tiles: Tileset, cell: Point, plain: Bool) -> Tile? {
   kept = @overrides.get(cell) else return @automatic_ground(tiles, cell)
-  @follow(tiles, kept)
+  if @follow(tiles, kept) is some(own) { return own }
+  if plain { @stand_in(tiles, kept) } else { none }
 }
 
 // The tile that a cell shows if it has this ground. Returns none if the tileset has no such tile.
@@ -78,25 +85,25 @@ pub fn PaintedMap.tile_over(self, tiles: Tileset, cell: Point, ground: Tile?) ->
   if @decorations.get(cell) is some(name) { tiles.decorate(ground, name) } else { ground }
 }
 
-pub fn PaintedMap.tile_at(self, tiles: Tileset, cell: Point) -> Tile? {
+pub fn PaintedMap.tile_at(self, tiles: Tileset, cell: Point, plain: Bool = false) -> Tile? {
   require @has(cell)
   claim never panics
 
-  @tile_over(tiles, cell, @ground_at(tiles, cell))
+  @tile_over(tiles, cell, @ground_at(tiles, cell, plain))
 }
 
 pub data NoTile { cell: Point }
 
-pub fn PaintedMap.redraw(self, tiles: Tileset) -> Grid<Tile> {
+pub fn PaintedMap.redraw(self, tiles: Tileset, plain: Bool = false) -> Grid<Tile> {
   claim if fails {
-    any cell: Point { @has(cell) and @tile_at(tiles, cell) is none }
+    any cell: Point { @has(cell) and @tile_at(tiles, cell, plain) is none }
   }
 
   claim if succeeds { draws_only_own_tiles(tiles, self, result) }
   claim if succeeds { result.width == @width() and result.height == @height() }
   claim if succeeds {
     every cell: Point {
-      if @has(cell) { @tile_at(tiles, cell) == result.at(cell) }
+      if @has(cell) { @tile_at(tiles, cell, plain) == result.at(cell) }
     }
   }
 
@@ -104,7 +111,7 @@ pub fn PaintedMap.redraw(self, tiles: Tileset) -> Grid<Tile> {
   for y in 0..@height() {
     for x in 0..@width() {
       cell = Point { x, y }
-      placed.set(cell, @tile_at(tiles, cell) else fail NoTile { cell })
+      placed.set(cell, @tile_at(tiles, cell, plain) else fail NoTile { cell })
     }
   }
 

@@ -29,19 +29,20 @@ fn difference(tiles: Tileset, painted: PaintedMap, tile: Tile) -> Text {
 }
 
 // Says which tile an artist would have to add for a cell to be drawn.
-pub fn missing_tile(tiles: Tileset, painted: PaintedMap, cell: Point) -> Text {
-  if painted.overrides.get(cell) is some(kept) and painted.follow(tiles, kept) is none {
+pub fn missing_tile(tiles: Tileset, painted: PaintedMap, cell: Point, plain: Bool) -> Text {
+  ground = painted.ground_at(tiles, cell, plain)
+  if painted.overrides.get(cell) is some(kept) and ground is none {
     if painted.kept_grounds.get(kept.tile) is some(look) and look.label is some(label) {
-      return "cell {cell} needs a tile for \"ground {spelled(look.corners)} as {label}\""
+      ending = if plain { "" } else { " as {label}" }
+      return "cell {cell} needs a tile for \"ground {spelled(look.corners)}{ending}\""
     }
 
     fault = difference(tiles, painted, kept.tile)
     return "cell {cell} keeps tile {kept.tile}, which {fault} in this tileset"
   }
 
-  if painted.ground_at(tiles, cell) is some(ground)
-      and painted.decorations.get(cell) is some(name) {
-    return "cell {cell} needs a tile for \"decoration {name} on {ground}\""
+  if ground is some(tile) and painted.decorations.get(cell) is some(name) {
+    return "cell {cell} needs a tile for \"decoration {name} on {tile}\""
   }
 
   "cell {cell} needs a tile for \"ground {corner_names(tiles, painted.corners_at(cell))}\""

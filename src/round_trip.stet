@@ -31,15 +31,20 @@ pub fn convert_and_redraw(tiles: Tileset, csv: Str) -> Text {
 }
 
 // The same steps for a map that's redrawn with another season's tileset.
-pub fn convert_and_reskin(own: Tileset, placed: Grid<Tile>, season: Tileset) -> Grid<Tile> {
+pub fn convert_and_reskin(
+  own: Tileset,
+  placed: Grid<Tile>,
+  season: Tileset,
+  plain: Bool,
+) -> Grid<Tile> {
   claim if succeeds {
     promises.keeps_overridden_corners(own, placed, convert(own, placed), season, result)
   }
 
   painted = convert(own, placed)
   restored = painted_file.parse(season, painted_file.write(own, painted))
-  drawn = restored.redraw(season)
-  proof overrides_keep_corners(own, placed, painted, season, restored, drawn)
+  drawn = restored.redraw(season, plain)
+  proof overrides_keep_corners(own, placed, painted, season, restored, plain, drawn)
   drawn
 }
 

@@ -102,11 +102,12 @@ fn first_gap(rows: [List<Int?>]) -> Point? {
 test "a reskin follows each override, or names the first gap" (recipe: Recipe, seed: u64) {
   summer = recipe.world()
   winter = summer.next_season(seed)
-  expected = open_in_editor(summer).reskin(winter)
+  plain = each(false, true)
+  expected = open_in_editor(summer).reskin(winter, plain)
   own = tileset_file.parse(summer.tileset_text())
   season = tileset_file.parse(winter.tileset_text())
   placed = placed_file.parse(summer.csv())
-  drawn = convert_and_reskin(own, placed, season) catch NoTile(gap) {
+  drawn = convert_and_reskin(own, placed, season, plain) catch NoTile(gap) {
     expect gap.cell == first_gap(expected)
     return
   }
@@ -119,5 +120,6 @@ test "a map comes back as it was if its tileset has gained labels since" (recipe
   grounds = labelled.grounds.map(ground => { Ground { ..ground, label: none } })
   own = tileset_file.parse(World { ..labelled, grounds }.tileset_text())
   placed = placed_file.parse(labelled.csv())
-  expect convert_and_reskin(own, placed, tileset_file.parse(labelled.tileset_text())) == placed
+  season = tileset_file.parse(labelled.tileset_text())
+  expect convert_and_reskin(own, placed, season, each(false, true)) == placed
 }
