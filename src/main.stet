@@ -5,6 +5,7 @@ import printf
 import system
 import unicode
 import ./convert { convert }
+import ./missing { Shortfall }
 import ./mistake { Mistake }
 import ./painted { NoTile, PaintedMap }
 import ./painted_file
@@ -16,12 +17,16 @@ import ./tileset_file
 
 // Every write goes through the check that protects existing files.
 claim never uses files except [files.read, saving.save_map]
-claim never uses saving.save_map except [convert_file]
+claim never uses saving.save_map except [convert_file, reskin_file]
 
-// A save is only forced if the command line says so.
-claim before saving.save_map(_, _, _, force) {
+// A save is only forced if the command line says so, and only replaces that command's kind of map.
+claim before saving.save_map(_, _, _, kind, force) {
   any cli.read<Command>(_, _, _, _, _) returned command {
-    command is :convert(_, options) and options.force == force
+    match command {
+      :convert(_, options) => kind is :converted and options.force == force
+      :reskin(_, options) => kind is :csv and options.force == force
+      :show(_, _) | :redraw(_, _) => false
+    }
   }
 }
 
@@ -30,6 +35,7 @@ type Command =
   | convert(maps: Maps, ConvertOptions)   // convert CSV maps, each to DIR/NAME.terrain.json
   | show(map: cli.File, ReadOptions)      // mark and explain a converted map's overrides
   | redraw(map: cli.File, RedrawOptions)  // print a converted map's tiles as CSV
+  | reskin(maps: Maps, ReskinOptions)     // save converted maps' tiles, each as DIR/NAME.SEASON.csv
 
 type Maps = List<cli.File> where it.size > 0
 
@@ -48,10 +54,18 @@ data RedrawOptions {
   plain: Bool,      // if an override's tile is missing, draw the first that has its corners
 }
 
+data ReskinOptions {
+  tiles: cli.File,  // the description of each of the season's tiles
+  out: cli.File,    // the folder for the reskinned maps
+  plain: Bool,      // if an override's tile is missing, draw the first that has its corners
+  force: Bool,      // replace CSV maps that are already there, even hand-tiled ones
+}
+
 Command is cli.Cli
 ConvertOptions is cli.Cli { tiles as "-t --tiles FILE", out as "-o --out DIR" }
 ReadOptions is cli.Cli { tiles as "-t --tiles FILE" }
 RedrawOptions is cli.Cli { tiles as "-t --tiles FILE" }
+ReskinOptions is cli.Cli { tiles as "-t --tiles FILE", out as "-o --out DIR" }
 
 fn load<T: Owned>(file: cli.File, parse: fn(Str) -> T fails Mistake) -> T {
   text = io.read_text(file.path())
@@ -74,11 +88,15 @@ fn attempt(work: fn() fails Mistake | io.Error) -> u8 {
 
 fn output_name(map: cli.File) -> Text { saving.output_name(map.setting().path_text()) }
 
+fn reskin_name(map: cli.File, options: ReskinOptions) -> Text {
+  saving.reskin_name(map.setting().path_text(), options.tiles.setting().path_text())
+}
+
 // Many disks ignore case, and whether an accent is a character of its own.
-fn check_names_differ(maps: [cli.File]) {
+fn check_names_differ(maps: [cli.File], name_for: fn(cli.File) -> Text) {
   var sources = Map<Text, Text>()
   for map in maps {
-    name = output_name(map)
+    name = name_for(map)
     key = unicode.fold_full(unicode.nfd(name))
     if sources.get(key) is some(other) {
       fail Mistake { message: "{other} and {map.text()} would both be saved as {name}" }
@@ -91,7 +109,7 @@ fn check_names_differ(maps: [cli.File]) {
 // Returns the map's summary.
 fn convert_file(tiles: Tileset, map: cli.File, options: ConvertOptions) -> Text {
   // What's saved is the conversion of the map that was read, and success means that it was saved.
-  claim before saving.save_map(_, _, contents, _) {
+  claim before saving.save_map(_, _, contents, _, _) {
     last io.read_text(path, _) returned text
       and identical(path, map.path())
       and last placed_file.parse(parsed) returned placed
@@ -106,7 +124,7 @@ fn convert_file(tiles: Tileset, map: cli.File, options: ConvertOptions) -> Text 
 
   painted = convert(tiles, load(map, placed_file.parse))
   contents = painted_file.write(tiles, painted)
-  saving.save_map(options.out.path(), output_name(map), contents, options.force)
+  saving.save_map(options.out.path(), output_name(map), contents, :converted, options.force)
   report.summary(painted)
 }
 
@@ -123,7 +141,7 @@ fn convert_files(maps: [cli.File], options: ConvertOptions) {
   claim never uses Console except [io.write_stdout]
   claim never uses Stdout except [io.write_stdout]
 
-  check_names_differ(maps)
+  check_names_differ(maps, output_name)
   tiles = load(options.tiles, tileset_file.parse)
   var failures = 0, lost_output: io.Error? = none
   for map in maps {
@@ -174,11 +192,76 @@ fn redraw_file(map: cli.File, options: RedrawOptions) {
   io.with_stdout(add => add(placed_file.write(placed)))
 }
 
+// Returns what became of the map, or fails with a Shortfall if it can't be drawn.
+fn reskin_file(tiles: Tileset, map: cli.File, options: ReskinOptions) -> Text {
+  // What's saved is the drawing of the map that was read, and success means that it was saved.
+  claim before saving.save_map(_, _, contents, _, _) {
+    last io.read_text(path, _) returned text
+      and identical(path, map.path())
+      and last painted_file.parse(read_with, parsed) returned painted
+      and identical(read_with, tiles)
+      and parsed == text
+      and last PaintedMap.redraw(drawn, used, plain) returned placed
+      and identical(drawn, painted)
+      and identical(used, tiles)
+      and plain == options.plain
+      and contents == placed_file.plain_csv(placed.rows)
+  }
+
+  claim if succeeds { saving.save_map returned _ }
+
+  painted = load(map, text => painted_file.parse(tiles, text))
+  placed = painted.redraw(tiles, options.plain) catch NoTile(_) {
+    fail missing.survey(tiles, painted, options.plain)
+  }
+
+  name = reskin_name(map, options)
+  saving.save_map(options.out.path(), name, placed_file.write(placed), :csv, options.force)
+  report.saved_as(name, painted.count_plain(tiles))
+}
+
+fn reskin_files(maps: [cli.File], options: ReskinOptions) {
+  // These are the same rules as for `convert_files`.
+  claim if succeeds or reskin_file called {
+    reskin_file.calls.size == maps.size and every listed in maps { reskin_file(map: listed) called }
+  }
+
+  claim if succeeds { reskin_file never failed }
+  claim never uses Console except [io.write_stdout]
+  claim never uses Stdout except [io.write_stdout]
+
+  check_names_differ(maps, map => reskin_name(map, options))
+  tiles = load(options.tiles, tileset_file.parse)
+  var failures = 0, lost_output: io.Error? = none
+  for map in maps {
+    outcome = reskin_file(tiles, map, options) catch failure {
+      failures += 1
+      match failure {
+        Shortfall(shortfall) => report.not_drawn(shortfall)
+        other => {
+          _ = attempt(() => fail other)
+          continue
+        }
+      }
+    }
+
+    name = printf.replace_control_chars(map.text())
+    io.write_stdout("{name}: {outcome}\n") catch e { lost_output = e }
+  }
+
+  if failures > 0 {
+    fail Mistake { message: "{failures.with_noun("map wasn't", "maps weren't")} saved" }
+  }
+
+  if lost_output is some(e) { fail e }
+}
+
 fn main() -> u8 {
   command = cli.read<Command>("terrain") catch e { return cli.report(e) }
   attempt(() => match command {
     :convert(maps, options) => convert_files(maps, options)
     :show(map, options) => show_file(map, options)
     :redraw(map, options) => redraw_file(map, options)
+    :reskin(maps, options) => reskin_files(maps, options)
   })
 }

@@ -436,3 +436,92 @@ test "whatever fails, a converted map is the old one or the new one" with scenar
     check_all_or_nothing("convert lake.txt -t summer -o new --force")
   })
 }
+
+const in_winter = "--tiles seasons/winter.tiles --out out"
+
+fn not_saved(message: Str) -> CommandResult { failure("{message}\nterrain: 1 map wasn't saved") }
+
+test "reskin saves what redraw would print, and counts the cells drawn plain" with scenarios {
+  with_levels(() => {
+    expect run_command("reskin {meadow} {shore} -t seasons/spring.tiles -o out --plain")
+      == CommandResult {
+        stdout: "{meadow}: saved as meadow.spring.csv, 2 drawn plain\n"
+          + "{shore}: saved as shore.spring.csv, 2 drawn plain\n",
+      }
+
+    expect read_file("out/meadow.spring.csv") == plain_meadow
+    expect read_file("out/shore.spring.csv") == "300,300,360\n312,312,312\n315,315,315\n"
+  })
+}
+
+test "a cell that its decoration fills isn't drawn plain" with scenarios {
+  with_levels(() => {
+    write_file("bloom", labelled_spring.replace("flowers on 300", "flowers"))
+    expect run_command("reskin {meadow} -t bloom -o out --plain")
+      == CommandResult { stdout: "{meadow}: saved as meadow.bloom.csv, 1 drawn plain\n" }
+    expect run_command("reskin {meadow} -t bloom -o out --force").stdout
+      .starts_with("{meadow}: 1 cell can't be drawn\n")
+    expect read_file("out/meadow.bloom.csv") == plain_meadow
+  })
+}
+
+test "reskin only replaces a different CSV map, and only by force" with scenarios {
+  with_levels(() => {
+    write_file("out/meadow.winter.csv", "1,2\n3,4\n")
+    expect run_command("reskin {meadow} {in_winter}")
+      == not_saved("out/meadow.winter.csv: holds a different map, which --force would replace")
+    expect read_file("out/meadow.winter.csv") == "1,2\n3,4\n"
+
+    other = each("Ask the artists first.\n", "", "1,2\n3\n", meadow_without_grounds)
+    write_file("out/shore.winter.csv", other)
+    saved = "{meadow}: saved as meadow.winter.csv\n"
+    expect run_command("reskin {shore} {meadow} {in_winter} --force") == CommandResult {
+      ..not_saved("out/shore.winter.csv: is in the way, and isn't a CSV map"),
+      stdout: saved,
+    }
+
+    expect read_file("out/meadow.winter.csv") == winter_meadow
+    expect read_file("out/shore.winter.csv") == other
+    expect run_command("reskin {meadow} {in_winter}") == CommandResult { stdout: saved }
+  })
+}
+
+test "a map whose corners use a terrain that the season lacks is only an error" with scenarios {
+  with_levels(() => {
+    write_file("dry", season("grass", []))
+    expect run_command("reskin {shore} -t dry -o out")
+      == not_saved("{shore}: the tileset has no \"water\" terrain")
+  })
+}
+
+test "nothing is reskinned if two maps would have one name" with scenarios {
+  with_levels(() => {
+    expect run_command("reskin {shore} {meadow} old/Meadow {in_winter} --force")
+      == failure("{meadow} and old/Meadow would both be saved as Meadow.winter.csv")
+    expect read_file("out/shore.winter.csv") is none
+  })
+}
+
+test "every map is reskinned even if nobody reads the report" with scenarios {
+  with_levels(() => {
+    tool = start_command("reskin {meadow} {shore} {in_winter}")
+    tool.close_output()
+    expect tool.wait_for_exit(1m) == 1
+    expect read_file("out/shore.winter.csv") == winter_shore
+    expect tool.stderr() == "terrain: standard output: it's closed\n"
+  })
+}
+
+test "of two reskins that want the same name, only one succeeds" with scenarios {
+  with_levels(() => {
+    write_file("winter", labelled_summer)
+    check_concurrent("reskin {meadow} {in_winter}", "reskin {meadow} -t winter -o out")
+  })
+}
+
+test "whatever fails, a reskinned map is the old one or the new one" with scenarios {
+  with_levels(() => {
+    write_file("out/meadow.winter.csv", "1,2\n3,4\n")
+    check_all_or_nothing("reskin {meadow} {in_winter} --force")
+  })
+}

@@ -92,6 +92,13 @@ pub fn PaintedMap.tile_at(self, tiles: Tileset, cell: Point, plain: Bool = false
   @tile_over(tiles, cell, @ground_at(tiles, cell, plain))
 }
 
+// How many cells can only be drawn by a stand-in. One that its decoration fills needs none.
+pub fn PaintedMap.count_plain(self, tiles: Tileset) -> Size {
+  @overrides.count((cell, kept) => {
+    @follow(tiles, kept) is none and @tile_over(tiles, cell, none) is none
+  })
+}
+
 pub data NoTile { cell: Point }
 
 pub fn PaintedMap.redraw(self, tiles: Tileset, plain: Bool = false) -> Grid<Tile> {

@@ -87,6 +87,12 @@ pub fn parse(text: Str) -> Grid<Tile> {
   grid.from_rows(rows) else fail Mistake { message: "the map is empty" }
 }
 
+pub fn is_csv_map(contents: [u8]) -> Bool {
+  text = contents.utf8() else return false
+  _ = parse(text) catch _ { return false }
+  true
+}
+
 pub fn write(placed: Grid<Tile>) -> Text {
   claim result == plain_csv(placed.rows)
 

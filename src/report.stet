@@ -1,6 +1,7 @@
 // Describes a converted map for the person who has to tidy it up.
 import printf
 import ./grid { Point }
+import ./missing { Shortfall }
 import ./painted { Override, PaintedMap, Reason }
 import ./tileset { CornerNames, Corners, Tile, Tileset }
 
@@ -46,6 +47,15 @@ pub fn missing_tile(tiles: Tileset, painted: PaintedMap, cell: Point, plain: Boo
   }
 
   "cell {cell} needs a tile for \"ground {corner_names(tiles, painted.corners_at(cell))}\""
+}
+
+pub fn saved_as(name: Str, plain_cells: Int) -> Text {
+  plain = if plain_cells > 0 { ", {plain_cells.with_commas()} drawn plain" } else { "" }
+  "saved as {printf.replace_control_chars(name)}{plain}"
+}
+
+pub fn not_drawn(shortfall: Shortfall) -> Text {
+  "{shortfall.cells.with_noun("cell")} can't be drawn"
 }
 
 table mark_for(reason: Reason) -> Str {

@@ -25,6 +25,14 @@ test "a saved map is recognized, and the files that it came from aren't" (recipe
   expect not painted_file.is_converted_map(world.tileset_text())
 }
 
+test "only a CSV map is taken for one" (recipe: Recipe) {
+  world = recipe.world()
+  expect placed_file.is_csv_map(world.csv())
+  expect not placed_file.is_csv_map(world.csv().into_bytes() + [0xff])
+  expect not placed_file.is_csv_map(saved_text(world))
+  expect not placed_file.is_csv_map(world.tileset_text())
+}
+
 test "each saved override is needed, and gives the right reason" (recipe: Recipe) {
   world = recipe.world()
   saved = open_in_editor(world)

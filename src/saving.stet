@@ -1,31 +1,57 @@
-// Names and saves converted maps. No other module writes a file.
+// Names and saves converted and reskinned maps. No other module writes a file.
 import io
 import ./mistake { Mistake }
 import ./painted_file { is_converted_map }
+import ./placed_file { is_csv_map }
+
+fn file_name(path: Str) -> Str {
+  (whole, after_folder) = path.cut_last('/')
+  after_folder else whole
+}
+
+fn stem(path: Str) -> Str { file_name(path).cut_last('.').0 }
 
 // levels/lake.csv becomes lake.terrain.json.
-pub fn output_name(input_path: Str) -> Text {
-  (whole, after_folder) = input_path.cut_last('/')
-  file_name = after_folder else whole
-  "{file_name.cut_last('.').0}.terrain.json"
-}
+pub fn output_name(input_path: Str) -> Text { "{stem(input_path)}.terrain.json" }
 
 expect output_name("levels/lake.csv") == "lake.terrain.json"
 expect output_name("1.2.csv") == "1.2.terrain.json"
 expect output_name("../v1.0/lake") == "lake.terrain.json"
 
-// A converted map that differs may have been painted on since, so replacing it takes `force`.
-fn replacement(existing: [u8]?, contents: [u8], force: Bool) -> List<u8> {
+// With winter.tiles, maps/lake.terrain.json becomes lake.winter.csv.
+pub fn reskin_name(map_path: Str, tiles_path: Str) -> Text {
+  "{file_name(map_path).trim_suffix(".terrain.json")}.{stem(tiles_path)}.csv"
+}
+
+expect reskin_name("maps/lake.terrain.json", "seasons/winter.tiles") == "lake.winter.csv"
+expect reskin_name("lake.json", "winter.2.tiles") == "lake.json.winter.2.csv"
+expect reskin_name("a.terrain.json.terrain.json", "../v1.0/winter") == "a.terrain.json.winter.csv"
+
+// What's being saved. A save only ever replaces a file of its own kind.
+pub table Kind | noun: Str {
+  converted    | "converted map"
+  csv          | "CSV map"
+}
+
+fn Kind.recognizes(self, contents: [u8]) -> Bool {
+  match self {
+    :converted => is_converted_map(contents)
+    :csv => is_csv_map(contents)
+  }
+}
+
+// A map that differs may have been edited since, so replacing it takes `force`.
+fn replacement(existing: [u8]?, contents: [u8], kind: Kind, force: Bool) -> List<u8> {
   claim if succeeds { result == contents }
   claim if existing is some(kept) and kept != contents {
-    succeeds == (force and is_converted_map(kept))
+    succeeds == (force and kind.recognizes(kept))
   } else {
     succeeds
   }
 
   if existing is some(kept) and kept != contents {
-    if not is_converted_map(kept) {
-      fail Mistake { message: "is in the way, and isn't a converted map" }
+    if not kind.recognizes(kept) {
+      fail Mistake { message: "is in the way, and isn't a {kind.noun}" }
     }
 
     if not force {
@@ -36,10 +62,13 @@ fn replacement(existing: [u8]?, contents: [u8], force: Bool) -> List<u8> {
   copy contents
 }
 
-pub fn save_map(folder: Path, name: Str, contents: [u8], force: Bool) {
+pub fn save_map(folder: Path, name: Str, contents: [u8], kind: Kind, force: Bool) {
   claim never uses files except [io.make_folders, io.update]
   claim io.update.calls.size <= 1
-  claim before replacement(_, offered, is_forced) { offered == contents and is_forced == force }
+  claim before replacement(_, offered, offered_kind, is_forced) {
+    offered == contents and offered_kind == kind and is_forced == force
+  }
+
   claim if succeeds { io.update returned _ and replacement returned _ }
 
   io.make_folders(folder)
@@ -48,10 +77,10 @@ pub fn save_map(folder: Path, name: Str, contents: [u8], force: Bool) {
     // This covers what `replacement` is given, and what's done with its answer.
     claim if succeeds { result == contents }
     claim if succeeds and existing is some(lost) and lost != contents {
-      force and is_converted_map(lost)
+      force and kind.recognizes(lost)
     }
 
-    replacement(existing, contents, force)
+    replacement(existing, contents, kind, force)
   }) catch Mistake(mistake) {
     fail mistake.in_file(path.display())
   }
