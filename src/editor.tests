@@ -35,20 +35,23 @@ pub fn EditorMap.draw(self, world: World) -> List<List<Int?>> {
   }))
 }
 
-type Choice = own(Int) | plain(Int) | missing
+// Missing ground is named as the list of missing tiles names it.
+type Choice = own(Int) | plain(Int) | missing(Text)
 
-fn found(tile: Int?) -> Choice {
-  if tile is some(number) { :own(number) } else { :missing }
+fn found(tile: Int?, name: Str) -> Choice {
+  if tile is some(number) { :own(number) } else { :missing(name) }
 }
 
 // The season's ground for a cell, by README.md's rules.
 fn EditorMap.ground_in(self, season: World, x: Int, y: Int, plain: Bool) -> Choice {
+  corners = @corners_of(x, y)
   kept = @overrides.first_where(kept => kept.x == x and kept.y == y)
-    else return found(season.first_fitting(@corners_of(x, y)))
+    else return found(season.first_fitting(corners), "ground {corners.join(" ")}")
 
   if kept.reason is "empty" | "undescribed" { return :own(kept.tile) }
+  same_number = season.grounds.first_where(ground => ground.tile == kept.tile)
   saved = @kept_grounds.first_where(saved => saved.tile == kept.tile)
-    else return found(season.grounds.first_where(ground => ground.tile == kept.tile)?.tile)
+    else return found(same_number?.tile, "ground numbered {kept.tile}")
 
   fitting = season.grounds.filter(ground => ground.corners == saved.corners)
   own = fitting.first_where(ground => {
@@ -56,16 +59,60 @@ fn EditorMap.ground_in(self, season: World, x: Int, y: Int, plain: Bool) -> Choi
   })
 
   if own is some(ground) { return :own(ground.tile) }
-  if saved.label is none and kept.reason == "outvoted" { return found(fitting.first()?.tile) }
-  if plain and fitting.first() is some(first) { :plain(first.tile) } else { :missing }
+  name = "ground {saved.corners.join(" ")}"
+  if saved.label is none and kept.reason == "outvoted" { return found(fitting.first()?.tile, name) }
+  if plain {
+    return if fitting.first() is some(first) { :plain(first.tile) } else { :missing(name) }
+  }
+
+  :missing(name + (saved.label.map(label => " as {label}") else " numbered {kept.tile}"))
 }
 
-fn Choice.tile(self) -> Int? {
-  if self is :own(tile) | :plain(tile) { tile } else { none }
+pub data Drawn { x: Int, y: Int, tile: Int?, is_plain: Bool = false, lacks: List<Text> = [] }
+
+fn EditorMap.drawn_in(self, season: World, x: Int, y: Int, plain: Bool) -> Drawn {
+  decoration = @decoration_at(x, y)
+  if season.draw(none, decoration) is some(filling) { return Drawn { x, y, tile: filling } }
+  choice = @ground_in(season, x, y, plain)
+  match choice {
+    :own(ground) | :plain(ground) => {
+      tile = season.draw(ground, decoration)
+      var lacks = List<Text>()
+      if tile is none and decoration is some(name) { lacks.push("decoration {name} on {ground}") }
+      Drawn { x, y, tile, is_plain: choice is :plain(_), lacks }
+    }
+    :missing(ground) => {
+      var lacks: List<Text> = [ground]
+      if decoration is some(name) { lacks.push("decoration {name} on {ground}") }
+      Drawn { x, y, tile: none, lacks }
+    }
+  }
+}
+
+pub fn EditorMap.cells_in(self, season: World, plain: Bool) -> List<List<Drawn>> {
+  List.filled_by(@corners.size - 1, y => {
+    List.filled_by(@corners[0].size - 1, x => @drawn_in(season, x, y, plain))
+  })
 }
 
 pub fn EditorMap.reskin(self, season: World, plain: Bool) -> List<List<Int?>> {
-  List.filled_by(@corners.size - 1, y => List.filled_by(@corners[0].size - 1, x => {
-    season.draw(@ground_in(season, x, y, plain).tile(), @decoration_at(x, y))
-  }))
+  @cells_in(season, plain).map(row => row.map(cell => cell.tile))
+}
+
+// The lines of the list of missing tiles, for these maps' names and cells.
+pub fn missing_lines(maps: [(Text, List<Drawn>)]) -> List<Text> {
+  names = Set.of(maps.flat_map(map => map.1.flat_map(cell => cell.lacks))).keys()
+  lines = names.map(name => {
+    lacking = maps
+      .map(map => (map.0, map.1.filter(cell => cell.lacks.has(name))))
+      .filter(map => not map.1.is_empty())
+
+    cells = lacking.sum(map => map.1.size)
+    (first_map, first) = (lacking[0].0, lacking[0].1[0])
+    shown = name.replace("\u{1}", "\u{fffd}")
+    counts = "{cells.with_noun("cell")} in {lacking.size.with_noun("map")}"
+    (-cells, shown, "{shown}: {counts}, first at ({first.x}, {first.y}) in {first_map}\n")
+  })
+
+  lines.sorted().map(line => line.2)
 }

@@ -5,7 +5,7 @@ import printf
 import system
 import unicode
 import ./convert { convert }
-import ./missing { Shortfall }
+import ./missing { MissingList, Shortfall }
 import ./mistake { Mistake }
 import ./painted { NoTile, PaintedMap }
 import ./painted_file
@@ -232,12 +232,15 @@ fn reskin_files(maps: [cli.File], options: ReskinOptions) {
 
   check_names_differ(maps, map => reskin_name(map, options))
   tiles = load(options.tiles, tileset_file.parse)
-  var failures = 0, lost_output: io.Error? = none
+  var failures = 0, lost_output: io.Error? = none, list = MissingList()
   for map in maps {
     outcome = reskin_file(tiles, map, options) catch failure {
       failures += 1
       match failure {
-        Shortfall(shortfall) => report.not_drawn(shortfall)
+        Shortfall(shortfall) => {
+          list.add(map.text(), shortfall)
+          report.not_drawn(shortfall)
+        }
         other => {
           _ = attempt(() => fail other)
           continue
@@ -247,6 +250,10 @@ fn reskin_files(maps: [cli.File], options: ReskinOptions) {
 
     name = printf.replace_control_chars(map.text())
     io.write_stdout("{name}: {outcome}\n") catch e { lost_output = e }
+  }
+
+  if not list.needs.is_empty() {
+    io.write_stdout("\n{report.missing_tiles(list)}") catch e { lost_output = e }
   }
 
   if failures > 0 {

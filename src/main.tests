@@ -3,7 +3,10 @@ import server/scenarios {
   CommandResult, check_all_or_nothing, check_concurrent, read_file, run_command, start_command,
   write_file,
 }
+import json
+import ./editor { Drawn, EditorMap, missing_lines }
 import ./samples { lake_text, summer_text }
+import ./worlds { Recipe, World }
 
 fn with_tool(scene: fn()) {
   scenarios.run(
@@ -454,13 +457,14 @@ test "reskin saves what redraw would print, and counts the cells drawn plain" wi
   })
 }
 
-test "a cell that its decoration fills isn't drawn plain" with scenarios {
+test "a cell that its decoration fills lacks nothing, and isn't drawn plain" with scenarios {
   with_levels(() => {
     write_file("bloom", labelled_spring.replace("flowers on 300", "flowers"))
     expect run_command("reskin {meadow} -t bloom -o out --plain")
       == CommandResult { stdout: "{meadow}: saved as meadow.bloom.csv, 1 drawn plain\n" }
     expect run_command("reskin {meadow} -t bloom -o out --force").stdout
-      .starts_with("{meadow}: 1 cell can't be drawn\n")
+      == "{meadow}: 1 cell can't be drawn\n\n"
+        + "ground grass grass grass grass as worn: 1 cell in 1 map, first at (3, 0) in {meadow}\n"
     expect read_file("out/meadow.bloom.csv") == plain_meadow
   })
 }
@@ -523,5 +527,135 @@ test "whatever fails, a reskinned map is the old one or the new one" with scenar
   with_levels(() => {
     write_file("out/meadow.winter.csv", "1,2\n3,4\n")
     check_all_or_nothing("reskin {meadow} {in_winter} --force")
+  })
+}
+
+const labelled_autumn = """
+  terrains grass water
+  200 ground grass grass grass grass
+  215 ground water water water water
+  241 ground grass grass grass grass as path
+  250 decoration rock on 200
+  252 decoration flowers on 200
+  260 decoration house
+  """
+
+test "reskin lists every missing tile, with the most needed first" with scenarios {
+  with_levels(() => {
+    write_file("seasons/autumn.tiles", labelled_autumn)
+    grass = "ground grass grass grass grass"
+    stdout = """
+      {meadow}: 3 cells can't be drawn
+      {shore}: 5 cells can't be drawn
+
+      {grass} as worn: 3 cells in 2 maps, first at (3, 0) in {meadow}
+      ground grass grass water water: 3 cells in 1 map, first at (0, 1) in {shore}
+      decoration flowers on {grass} as worn: 1 cell in 1 map, first at (3, 2) in {meadow}
+      decoration rock on 215: 1 cell in 1 map, first at (1, 1) in {meadow}
+      {grass} numbered 42: 1 cell in 1 map, first at (1, 0) in {shore}
+
+      """
+
+    expect run_command("reskin {meadow} {shore} --tiles seasons/autumn.tiles --out out")
+      == CommandResult { ..failure("2 maps weren't saved"), stdout }
+    expect read_file("out/meadow.autumn.csv") is none
+  })
+}
+
+const flat_with_hole = """
+  \{"format": "terrain-map/1", "terrains": ["grass"], "corners": [[0, 0, 0], [0, 0, 0]],
+  "decorations": [], "overrides": [\{"x": 1, "y": 0, "tile": -1, "reason": "empty"}]}
+  """
+
+test "reskin carries on past a bad map, and lists an older map's override by number"
+    with scenarios {
+  with_tool(() => {
+    write_file("bad.terrain.json", "0,0\n")
+    write_file("old.terrain.json", meadow_without_grounds)
+    write_file("flat.terrain.json", flat_with_hole)
+    write_file("winter.tiles", season("grass water", [
+      (100, "grass"),
+      (115, "water"),
+      (40, "grass"),
+    ]))
+    maps = "bad.terrain.json old.terrain.json flat.terrain.json"
+    ran = run_command("reskin {maps} --tiles winter.tiles --out out --plain")
+    expect ran.stdout == """
+      old.terrain.json: 1 cell can't be drawn
+      flat.terrain.json: saved as flat.winter.csv
+
+      ground numbered 15: 1 cell in 1 map, first at (1, 1) in old.terrain.json
+
+      """
+
+    expect ran.exit_code == 1
+    expect ran.stderr.starts_with("terrain: bad.terrain.json: can't be read as a converted map")
+    expect read_file("out/flat.winter.csv") == "100,-1\n"
+  })
+}
+
+test "an override is listed if the season lacks its terrain" with scenarios {
+  with_seasons(() => {
+    expect run_command(convert_meadow).exit_code == 0
+    write_file("dry", season("grass", [(40, "grass")]))
+    expect run_command("reskin {meadow_output} -t dry -o out").stdout
+      == "{meadow_output}: 1 cell can't be drawn\n\n"
+        + "ground water water water water: 1 cell in 1 map, first at (1, 1) in {meadow_output}\n"
+  })
+}
+
+// Converts some rows to NAME.terrain.json. An older map is saved without its overrides' corners.
+fn convert_rows(name: Str, world: World, is_older: Bool) -> EditorMap {
+  write_file("{name}.csv", world.csv())
+  expect run_command("convert {name}.csv -t summer -o new").exit_code == 0
+  path = "new/{name}.terrain.json"
+  var saved = json.decode<EditorMap>(read_file(path) else panic("it was converted"))
+  if is_older {
+    saved.kept_grounds.clear()
+    write_file(path, json.encode(saved))
+  }
+
+  saved
+}
+
+test "reskin prints and saves what the model does" (recipe: Recipe, seed: u64, plain: Bool)
+    with scenarios {
+  summer = recipe.world()
+  winter = summer.next_season(seed)
+  half = summer.rows.size / 2
+  parts = [("c", summer.rows[half..]), ("a", summer.rows[..1]), ("b", summer.rows[..half + 1])]
+  with_tool(() => {
+    write_file("summer", summer.tileset_text())
+    write_file("winter", winter.tileset_text())
+    drawings = parts.map(((name, rows)) => {
+      convert_rows(name, World { ..summer, rows }, is_older: name == "a").cells_in(winter, plain)
+    })
+
+    paths = parts.map(part => "new/{part.0}.terrain.json")
+    ran = run_command(
+      "reskin {paths.join(" ")} -t winter -o out{if plain { " --plain" } else { "" }}"
+    )
+    var expected = "", maps = List<(Text, List<Drawn>)>()
+    for at, drawing in drawings {
+      name = "{parts[at].0}.winter.csv"
+      cells = drawing.flat_map(row => row)
+      gaps = cells.count(cell => cell.tile is none)
+      if gaps > 0 {
+        expected += "{paths[at]}: {gaps.with_noun("cell")} can't be drawn\n"
+        expect read_file("out/{name}") is none
+      } else {
+        stand_ins = cells.count(cell => cell.is_plain)
+        ending = if stand_ins > 0 { ", {stand_ins} drawn plain" } else { "" }
+        expected += "{paths[at]}: saved as {name}{ending}\n"
+        rows = drawing.map(row => row.filter_map(cell => cell.tile))
+        expect read_file("out/{name}") == World { ..winter, rows }.csv()
+      }
+
+      maps.push((paths[at], cells))
+    }
+
+    lines = missing_lines(maps)
+    expect ran.stdout == if lines.is_empty() { expected } else { "{expected}\n{lines.join("")}" }
+    expect ran.exit_code == if lines.is_empty() { 0 } else { 1 }
   })
 }

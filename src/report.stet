@@ -1,7 +1,7 @@
 // Describes a converted map for the person who has to tidy it up.
 import printf
 import ./grid { Point }
-import ./missing { Shortfall }
+import ./missing { MissingList, MissingTile, Shortfall, WantedGround, wanted_ground }
 import ./painted { Override, PaintedMap, Reason }
 import ./tileset { CornerNames, Corners, Tile, Tileset }
 
@@ -29,15 +29,29 @@ fn difference(tiles: Tileset, painted: PaintedMap, tile: Tile) -> Text {
   "isn't ground"
 }
 
+fn ground_name(wanted: WantedGround) -> Text {
+  match wanted {
+    :any_with(corners) => "ground {corners.join(" ")}"
+    :labelled(corners, label) => "ground {corners.join(" ")} as {label}"
+    :numbered(corners, tile) => "ground {corners.join(" ")} numbered {tile}"
+    :number_only(tile) => "ground numbered {tile}"
+  }
+}
+
+fn tile_name(tile: MissingTile) -> Text {
+  printf.replace_control_chars(match tile {
+    :ground(wanted) => ground_name(wanted)
+    :decoration(name, ground) => "decoration {name} on {ground}"
+    :decoration_on_missing(name, wanted) => "decoration {name} on {ground_name(wanted)}"
+  })
+}
+
 // Says which tile an artist would have to add for a cell to be drawn.
 pub fn missing_tile(tiles: Tileset, painted: PaintedMap, cell: Point, plain: Bool) -> Text {
   ground = painted.ground_at(tiles, cell, plain)
-  if painted.overrides.get(cell) is some(kept) and ground is none {
-    if painted.kept_grounds.get(kept.tile) is some(look) and look.label is some(label) {
-      ending = if plain { "" } else { " as {label}" }
-      return "cell {cell} needs a tile for \"ground {spelled(look.corners)}{ending}\""
-    }
-
+  if painted.overrides.get(cell) is some(kept)
+      and ground is none
+      and painted.kept_grounds.get(kept.tile)?.label is none {
     fault = difference(tiles, painted, kept.tile)
     return "cell {cell} keeps tile {kept.tile}, which {fault} in this tileset"
   }
@@ -46,7 +60,8 @@ pub fn missing_tile(tiles: Tileset, painted: PaintedMap, cell: Point, plain: Boo
     return "cell {cell} needs a tile for \"decoration {name} on {tile}\""
   }
 
-  "cell {cell} needs a tile for \"ground {corner_names(tiles, painted.corners_at(cell))}\""
+  wanted = wanted_ground(tiles, painted, cell, plain)
+  "cell {cell} needs a tile for \"{tile_name(:ground(wanted))}\""
 }
 
 pub fn saved_as(name: Str, plain_cells: Int) -> Text {
@@ -56,6 +71,20 @@ pub fn saved_as(name: Str, plain_cells: Int) -> Text {
 
 pub fn not_drawn(shortfall: Shortfall) -> Text {
   "{shortfall.cells.with_noun("cell")} can't be drawn"
+}
+
+// A line for each tile, with the one that most cells lack first.
+pub fn missing_tiles(list: MissingList) -> Text {
+  var rows = list.needs.map((tile, need) => (tile_name(tile), need))
+  rows.sort_by(row => (-row.1.cells, row.0[..]))
+  var text = ""
+  for (name, need) in rows {
+    counts = "{need.cells.with_noun("cell")} in {need.maps.with_noun("map")}"
+    map = printf.replace_control_chars(need.first_map)
+    text.add("{name}: {counts}, first at {need.first} in {map}\n")
+  }
+
+  text
 }
 
 table mark_for(reason: Reason) -> Str {
