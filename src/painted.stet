@@ -51,6 +51,10 @@ pub fn PaintedMap.automatic_ground(self, tiles: Tileset, cell: Point) -> Tile? {
 
 // The tile that an override stands for in this tileset, whose numbers may not be the map's own.
 pub fn PaintedMap.follow(self, tiles: Tileset, kept: Override) -> Tile? {
+  claim if kept.reason is :outvoted | :variant and @kept_grounds.get(kept.tile) is some(look) {
+    promises.follows_its_tile(tiles, kept, look, result)
+  }
+
   if kept.reason is :empty | :undescribed { return kept.tile }
   look = @kept_grounds.get(kept.tile)
     else return if tiles.grounds.has(kept.tile) { kept.tile } else { none }
@@ -70,6 +74,10 @@ pub fn PaintedMap.follow(self, tiles: Tileset, kept: Override) -> Tile? {
 
 // What `--plain` draws for an override whose own tile is missing.
 fn PaintedMap.stand_in(self, tiles: Tileset, kept: Override) -> Tile? {
+  claim if @kept_grounds.get(kept.tile) is some(look) {
+    promises.is_first_with(tiles, look.corners, result)
+  }
+
   look = try @kept_grounds.get(kept.tile)
   tiles.choose(try tiles.corners_named(look.corners))
 }
@@ -88,6 +96,9 @@ pub fn PaintedMap.tile_over(self, tiles: Tileset, cell: Point, ground: Tile?) ->
 pub fn PaintedMap.tile_at(self, tiles: Tileset, cell: Point, plain: Bool = false) -> Tile? {
   require @has(cell)
   claim never panics
+  claim if result is some(tile) {
+    tiles.describes(tile) or promises.unknown_tile_at(self, cell) == tile
+  }
 
   @tile_over(tiles, cell, @ground_at(tiles, cell, plain))
 }
@@ -120,6 +131,14 @@ pub fn PaintedMap.redraw(self, tiles: Tileset, plain: Bool = false) -> Grid<Tile
       cell = Point { x, y }
       placed.set(cell, @tile_at(tiles, cell, plain) else fail NoTile { cell })
     }
+  }
+
+  prove every cell: Point {
+    if placed.has(cell) {
+      tiles.describes(placed.at(cell)) or promises.unknown_tile_at(self, cell) == placed.at(cell)
+    }
+  } by {
+    prove @tile_at(tiles, cell, plain) == placed.at(cell)
   }
 
   placed

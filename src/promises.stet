@@ -1,7 +1,7 @@
 // The rules in NOTES.md, as the terms in which `convert` claims them.
 import ./grid { Grid, Point }
-import ./painted { PaintedMap }
-import ./tileset { Corners, Terrain, Tile, Tileset, first_listed }
+import ./painted { Override, PaintedMap }
+import ./tileset { CornerNames, Corners, Look, Terrain, Tile, Tileset, first_listed }
 import ./votes { shown_around }
 
 pub spec fn redraws_as_original(tiles: Tileset, placed: Grid<Tile>, painted: PaintedMap) -> Bool {
@@ -121,7 +121,7 @@ pub spec fn lifts_every_decoration(
 }
 
 // The cell's override, if it's marked as a tile that had no description when it was converted.
-spec fn unknown_tile_at(painted: PaintedMap, cell: Point) -> Tile? {
+pub spec fn unknown_tile_at(painted: PaintedMap, cell: Point) -> Tile? {
   kept = try painted.overrides.get(cell)
   if kept.reason is :empty | :undescribed { kept.tile } else { none }
 }
@@ -178,6 +178,52 @@ pub spec fn keeps_overridden_corners(
         and own.described_corners(placed.at(cell)) is some(corners) {
       drawn.has(cell) and shows_same_corners(own, corners, season, drawn.at(cell))
     }
+  }
+}
+
+// In another season's drawing, each overridden cell has its original tile's label, if that had one,
+// or else a decoration that fills it.
+pub spec fn keeps_overridden_labels(
+  own: Tileset,
+  placed: Grid<Tile>,
+  painted: PaintedMap,
+  season: Tileset,
+  drawn: Grid<Tile>,
+) -> Bool {
+  every cell: Point {
+    if placed.has(cell)
+        and painted.overrides.has(cell)
+        and own.described_label(placed.at(cell)) is some(label) {
+      drawn.has(cell)
+        and (season.described_label(drawn.at(cell)) == label
+          or (season.decorations.get(drawn.at(cell)) is some(shown) and shown.ground is none))
+    }
+  }
+}
+
+// Whether `found` is the season's tile for an override that was saved with this look, or is none
+// only because the season has no such tile.
+pub spec fn follows_its_tile(season: Tileset, kept: Override, look: Look, found: Tile?) -> Bool {
+  if look.label is some(label) {
+    every tile: Tile {
+      (found == tile)
+        == (season.has_corners(tile, look.corners) and season.labels.get(tile) == label)
+    }
+  } else if season.has_corners(kept.tile, look.corners) {
+    found == kept.tile
+  } else if kept.reason is :outvoted {
+    is_first_with(season, look.corners, found)
+  } else {
+    found is none
+  }
+}
+
+pub spec fn is_first_with(season: Tileset, names: CornerNames, found: Tile?) -> Bool {
+  match found {
+    some(tile) => season.has_corners(tile, names)
+      and season.grounds.get(tile) is some(corners)
+      and first_listed(season.grounds, corners) == tile
+    none => every tile: Tile { not season.has_corners(tile, names) }
   }
 }
 

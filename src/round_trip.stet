@@ -7,7 +7,7 @@ import ./painted { PaintedMap }
 import ./painted_file
 import ./placed_file { plain_csv }
 import ./promises
-import ./tileset { Tile, Tileset }
+import ./tileset { CornerNames, Tile, Tileset }
 
 // Takes the steps of the `convert` command, and then those of `redraw`, without the disk.
 pub fn convert_and_redraw(tiles: Tileset, csv: Str) -> Text {
@@ -24,8 +24,17 @@ pub fn convert_and_redraw(tiles: Tileset, csv: Str) -> Text {
   }
 
   placed = placed_file.parse(csv)
-  contents = painted_file.write(tiles, convert(tiles, placed))
-  redrawn = painted_file.parse(tiles, contents).redraw(tiles)
+  painted = convert(tiles, placed)
+  restored = painted_file.parse(tiles, painted_file.write(tiles, painted))
+  prove every cell: Point {
+    if placed.has(cell) {
+      restored.has(cell) and restored.tile_at(tiles, cell) == placed.at(cell)
+    }
+  } by {
+    equal_maps_draw_alike(tiles, restored, painted, cell)
+  }
+
+  redrawn = restored.redraw(tiles)
   proof same_cells_are_equal(redrawn, placed)
   placed_file.write(redrawn)
 }
@@ -39,6 +48,10 @@ pub fn convert_and_reskin(
 ) -> Grid<Tile> {
   claim if succeeds {
     promises.keeps_overridden_corners(own, placed, convert(own, placed), season, result)
+  }
+
+  claim if succeeds and not plain {
+    promises.keeps_overridden_labels(own, placed, convert(own, placed), season, result)
   }
 
   painted = convert(own, placed)

@@ -90,6 +90,17 @@ pub spec fn Tileset.described_corners(self, tile: Tile) -> Corners? {
   @grounds.get(try decoration.ground)
 }
 
+// Whether a tile is ground with these corners, by name.
+pub spec fn Tileset.has_corners(self, tile: Tile, names: CornerNames) -> Bool {
+  @grounds.get(tile) is some(corners) and @names_of(corners) == names
+}
+
+// The label that the description gives a tile, or the ground that it's drawn on.
+pub spec fn Tileset.described_label(self, tile: Tile) -> Text? {
+  decoration = @decorations.get(tile) else return @labels.get(tile)
+  @labels.get(try decoration.ground)
+}
+
 // Whether a tile is described as this decoration, either on this ground or filling its cell.
 spec fn Tileset.shows(self, tile: Tile, name: Str, ground: Tile?) -> Bool {
   @decorations.get(tile) is some(shown)
@@ -131,6 +142,14 @@ pub fn Tileset.names_of(self, corners: Corners) -> CornerNames {
 
 // Returns none if this tileset lacks one of the terrains.
 pub fn Tileset.corners_named(self, names: CornerNames) -> Corners? {
+  claim if result is some(found) {
+    found.are_below(@terrains.size) and @names_of(found) == names
+  }
+
+  claim every corners: Corners {
+    if corners.are_below(@terrains.size) and @names_of(corners) == names { result == corners }
+  }
+
   Corners {
     top_left: try @terrain_named(names[0]),
     top_right: try @terrain_named(names[1]),
