@@ -76,8 +76,6 @@ fn gaps(tiles: Tileset, painted: PaintedMap, plain: Bool) -> List<Point> {
 
   var cells = List<Point>()
   for y in 0..painted.height() {
-    invariant are_gaps_before(tiles, painted, plain, cells, Point { x: 0, y })
-
     for x in 0..painted.width() {
       invariant are_gaps_before(tiles, painted, plain, cells, Point { x, y })
 

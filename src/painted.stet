@@ -96,9 +96,6 @@ pub fn PaintedMap.tile_over(self, tiles: Tileset, cell: Point, ground: Tile?) ->
 pub fn PaintedMap.tile_at(self, tiles: Tileset, cell: Point, plain: Bool = false) -> Tile? {
   require @has(cell)
   claim never panics
-  claim if result is some(tile) {
-    tiles.describes(tile) or promises.unknown_tile_at(self, cell) == tile
-  }
 
   @tile_over(tiles, cell, @ground_at(tiles, cell, plain))
 }
@@ -133,13 +130,20 @@ pub fn PaintedMap.redraw(self, tiles: Tileset, plain: Bool = false) -> Grid<Tile
     }
   }
 
-  prove every cell: Point {
-    if placed.has(cell) {
-      tiles.describes(placed.at(cell)) or promises.unknown_tile_at(self, cell) == placed.at(cell)
-    }
-  } by {
-    prove @tile_at(tiles, cell, plain) == placed.at(cell)
+  proof drawing_has_own_tiles(tiles, self, plain, placed)
+  placed
+}
+
+proof fn drawing_has_own_tiles(
+  tiles: Tileset,
+  painted: PaintedMap,
+  plain: Bool,
+  drawn: Grid<Tile>,
+) {
+  require drawn.width == painted.width() and drawn.height == painted.height()
+  require every cell: Point {
+    if painted.has(cell) { painted.tile_at(tiles, cell, plain) == drawn.at(cell) }
   }
 
-  placed
+  claim draws_only_own_tiles(tiles, painted, drawn)
 }

@@ -121,7 +121,7 @@ pub spec fn lifts_every_decoration(
 }
 
 // The cell's override, if it's marked as a tile that had no description when it was converted.
-pub spec fn unknown_tile_at(painted: PaintedMap, cell: Point) -> Tile? {
+spec fn unknown_tile_at(painted: PaintedMap, cell: Point) -> Tile? {
   kept = try painted.overrides.get(cell)
   if kept.reason is :empty | :undescribed { kept.tile } else { none }
 }

@@ -34,6 +34,9 @@ pub table Kind | noun: Str {
 }
 
 fn Kind.recognizes(self, contents: [u8]) -> Bool {
+  // `convert` never takes an old map for one of its own.
+  claim if result and self is :converted { is_converted_map(contents) and contents.has('{') }
+
   match self {
     :converted => is_converted_map(contents)
     :csv => is_csv_map(contents)
