@@ -34,18 +34,56 @@ Build it with `stet build -o tmp/terrain`, and then:
   printed. It only replaces a different converted map with `--force`, and never replaces any other
   kind of file.
 - `show` marks the overrides. A cell is (column, row), from (0, 0) at the top left.
-- `redraw` prints the tiles as CSV. Give it another season's tileset to reskin a map. Terrains and
-  decorations are matched by name, but **overrides keep their tile numbers**. So it refuses a map
-  with an `outvoted` or `variant` override, even under a decoration, unless that number is ground
-  with the same four corners, by terrain name, as when the map was converted.
-  - An override isn't drawn, or checked, if this tileset's decoration fills its cell.
-  - `empty` and `undescribed` overrides keep their numbers unchecked, since nothing says what they
-    looked like.
-  - In a map that was saved without `kept_grounds`, the number only has to be ground. Convert it
-    again with `--force` to have its corners checked.
+- `redraw` prints the tiles as CSV, with the map's own tileset or another season's. If a cell can't
+  be drawn, it prints nothing and names the first such cell.
+- `reskin` saves what `redraw` would print for any number of maps, and lists every missing tile.
 
 The exit code is 0 for success, 1 for a problem with a file or the output, and 2 for a wrong command
 line. `show` and `redraw` stop quietly with 141 if their reader goes away, as with `| head`.
+
+## Reskinning
+
+Terrains and decorations are matched by name. An `outvoted` or `variant` override is drawn with one
+of the season's tiles that has its original corners, and any decoration goes on that tile:
+
+- If it had a label, it takes the one with that label.
+- If not, it takes the one with its old number, labelled or not. Failing that, an outvoted override
+  takes the first listed.
+- Otherwise its tile is missing. But with `--plain`, which `redraw` and `reskin` both have, it takes
+  the first listed, and is "drawn plain".
+
+A cell that the season's decoration fills lacks nothing. `empty` and `undescribed` overrides keep
+their numbers unchecked, since nothing says what they looked like. In a map that was saved without
+`kept_grounds`, an override keeps its number, which only has to be ground. Convert a map again with
+`--force` to record its overrides' corners, or labels that you've added since.
+
+    $ terrain reskin maps/*.terrain.json --tiles winter.tiles --out out --plain
+    maps/lake.terrain.json: saved as lake.winter.csv
+    maps/meadow.terrain.json: saved as meadow.winter.csv, 2 drawn plain
+    maps/shore.terrain.json: 3 cells can't be drawn
+
+    ground grass grass water water: 3 cells in 1 map, first at (0, 1) in maps/shore.terrain.json
+
+A file is named for its map, less any ending `.terrain.json`, and its tileset, less the last
+extension. Nothing is saved for a map that can't be drawn. One that can't be read or saved, or whose
+corners use a terrain that the season lacks, is only reported on standard error. Like `convert`,
+`reskin` refuses clashing names, carries on past a bad map, and exits with 1 unless all were saved.
+
+A different file is only replaced with `--force`, and only if it reads as a CSV map. **An old,
+hand-tiled map of that name would count, so `--force` would overwrite it.** Keep your old maps out
+of the `--out` folder.
+
+The list has the tile that most cells lack first, with ties in byte order. "First at" goes by the
+maps' order, and then reading order.
+
+| Missing tile | Meaning |
+|-|-|
+| `ground A B C D` | Any tile with those corners would do. |
+| `ground A B C D as worn` | An override had that label. |
+| `ground A B C D numbered 42` | A variant had no label. |
+| `ground numbered 42` | An override was saved without its corners. |
+| `decoration rock on 215` | The season has the ground, as tile 215, but no rock on it. |
+| `decoration rock on ground …` | The ground is missing too. The cell counts on both lines. |
 
 ## Files
 
@@ -58,10 +96,14 @@ Layers of one row each can't be told from one map, nor can layers with no extra 
     terrains grass water
     0  ground grass grass grass grass
     12 ground grass grass water water   # top left, top right, bottom left, bottom right
+    40 ground grass grass grass grass as worn
     50 decoration reeds on 12           # tile 12 with reeds drawn on it
     60 decoration house                 # fills its cell, so it says nothing about the terrain
 
 A `#` starts a comment only at the start of a line or after white space, so `rock#2` is one name.
+
+A ground tile may end with a one-word label, by which an override finds it in another season. Two
+tiles can't have the same corners and label. Labels don't change the editor's choice.
 
 **A converted map** is JSON, with these members:
 
@@ -72,11 +114,11 @@ A `#` starts a comment only at the start of a line or after white space, so `roc
 | `corners` | Rows of positions in `terrains`, one wider and one higher than the map. |
 | `decorations` | A list of `{"x", "y", "name"}`. |
 | `overrides` | A list of `{"x", "y", "tile", "reason"}`. |
-| `kept_grounds` | A list of `{"tile", "corners"}`, left out if it's empty. Older maps lack it. |
+| `kept_grounds` | A list of `{"tile", "corners", "label"}`, left out if it's empty. Older maps lack it. |
 
 `kept_grounds` has an entry for each tile that an `outvoted` or `variant` override keeps. Its
 `corners` are the names of the tile's terrains when the map was converted: top left, top right,
-bottom left and bottom right.
+bottom left and bottom right. Its `label` is left out if the tile had none.
 
 A cell's ground is its override, or else the first ground tile in the tileset that has its four
 corners. Any decoration goes on top. An override has one of four reasons:
@@ -119,16 +161,28 @@ themselves, and not by the converter's code.
   hold of the file too, and redrawing it prints the tiles that were read from the old map.
 - An old map in the form that `redraw` prints is always accepted, and comes back byte for byte.
 - If any tileset redraws a newly saved map, each cell with an `outvoted` or `variant` override has
-  its original tile's four corners, by name, or else a decoration that fills it.
+  its original tile's four corners, by name, or else a decoration that fills it. Without `--plain`,
+  it also has that tile's label, if there was one.
+
+**Proved of reskinning** (src/painted.stet, src/missing.stet):
+
+- An override that was saved with its corners finds the tile that the rules above give it, by label,
+  number or order, and only finds none if the season has no such tile.
+- A map's tallies count each cell that can't be drawn once under each tile that it lacks, and no
+  other cell, and give the first in reading order. Adding a map's tallies to the list loses none,
+  and keeps the earlier map as the first.
+- Ground is only counted as missing if the season has no such tile. Which of the four forms names
+  it is only tested.
 
 **Proved of the commands** (src/main.stet, src/saving.stet):
 
-- `convert` saves the conversion of all the text that it read from a map's file, and `redraw` prints
-  the drawing of all that it read.
+- `convert` saves the conversion of all the text that it read from a map's file. `redraw` prints,
+  and `reskin` saves, the drawing of all that it read, with `--plain` only if you gave it.
 - Once a batch has tried one map, it tries them all, and only succeeds if each was saved. The
   compiler checks that it only prints by a call that reports lost output and doesn't end the run.
-- A save only replaces a different file if you gave `--force` and that file is recognized as a
-  converted map. A file with no `{` in it, such as an old map, never is.
+- A save only replaces a different file if you gave `--force` and that file is recognized: by
+  `convert` as a converted map, and by `reskin` as a CSV map. `convert` never recognizes a file with
+  no `{` in it, such as an old map.
 - The compiler checks that nothing but the function that saves a map writes to a file.
 
 **Where the proofs stop.** They start from the tileset as it was parsed, and rely on the standard
@@ -142,16 +196,19 @@ that the real editor chooses the first tile.
 - Reading an old map with spaces, blank lines or other untidiness, and refusing damaged files and
   unevenly spaced rows.
 - That another season's tileset finds the terrains by name, and draws the right tiles for them.
-- That a reskin is only refused when it has to be, which cell it names, and reading older maps.
+- That `--plain` stands in whenever it can, and how many cells were drawn plain.
+- Which cell `redraw` names, and reading and drawing older maps.
+- That `reskin` adds every map that can't be drawn to the list, and the list's wording and order.
 - That the JSON is as described above, which reason an override gets, and recognizing a converted
-  map.
+  map or a CSV map.
 - The reports and exit codes, which tileset is read, where a map is saved, refusing names that
   clash, and saving during a crash or beside another run.
 - Which terrain wins a tie. That's greedy, so it doesn't always leave the fewest overrides possible.
 
 src/round_trip.tests compares saved maps with a model of the editor, on generated tilesets in no
 order of number and maps of up to 24 by 24. The readers' tests lay those out with generated spacing,
-comments and line ends. The scripts in test/ try up to a million cells.
+comments and line ends. src/main.tests compares all that `reskin` prints and saves with that model,
+for generated seasons. The scripts in test/ try up to a million cells.
 
 A map of 1,000 by 1,000 converts in under a second, or in about four if every corner is a tie.
 Terrains are looked up one by one, so a tileset with thousands of them is slow.
