@@ -620,6 +620,7 @@ fn convert_rows(name: Str, world: World, is_older: Bool) -> EditorMap {
 
 test "reskin prints and saves what the model does" (recipe: Recipe, seed: u64, plain: Bool)
     with scenarios {
+  set_time_limit(120s)
   summer = recipe.world()
   winter = summer.next_season(seed)
   half = summer.rows.size / 2
