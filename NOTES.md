@@ -1,17 +1,15 @@
 # Notes
 
 ## Open questions
-- **Should a map be left off the list if only an override uses a terrain that the season lacks?** We
-  assume not. It's only refused on standard error if its own grid of corners uses that terrain.
-  Otherwise the override's tile is listed as missing, like any other.
-- **How should the list name a decoration that used to fill its cell, if the season lacks it?** A
-  converted map doesn't say that it filled its cell. So we list it like any other, with a line for
-  each ground that it's on, such as `decoration house on 100`. One tile that fills its cell clears
-  them all.
+- **Should `--style` redraw an override that has a label of its own, such as `worn`?** The ticket
+  for `--style` says that it goes for every cell, but doesn't lift rule 9, by which an override only
+  loses its label with `--plain`. We keep rule 9, so a `worn` override stays `worn` under
+  `--style snowy`. With `--plain` too, it's drawn `snowy` like any other cell, even if the season
+  has its `worn` tile. If it should always be `snowy`, rule 9 needs an exception for `--style`.
 
 ## Rules that must always hold
-1. Redrawing a converted map's saved file with its own tileset, labelled or not, gives my original
-   tile in every cell.
+1. Redrawing a converted map's saved file with its own tileset, labelled or not, and without
+   `--style`, gives my original tile in every cell.
 2. A corner on which all touching tiles agree always gets that terrain.
 3. Where tiles disagree, the corner gets a terrain that as many of them show as any other.
 4. No override is kept where the editor would choose the same tile anyway.
@@ -25,6 +23,7 @@
 10. The list of missing tiles is whole: each cell that can't be drawn is counted under every tile
     that it lacks, and no other cell is counted.
 11. `reskin` only replaces a different file if I ask it to, and only if that reads as a CSV map.
+12. `--style` never changes a cell's corners or its decoration, nor which cells can be drawn.
 
 ## Other rules
 - The formats in README.md are the right ones.
@@ -58,6 +57,15 @@
   decoration on that tile, the cell can't be drawn.
 - With `--plain`, an override whose corners no tile has is listed as `ground A B C D`, without its
   label or number, since any tile with those corners would do.
+- A map is only refused for a terrain that the season lacks if its own grid of corners uses it. If
+  only an override does, that override's tile is listed as missing, like any other.
+- A decoration that used to fill its cell, and that the season lacks, is listed once for each ground
+  that it's on, such as `decoration house on 100`. One tile that fills its cell clears them all.
+- `--style` goes by the corners of the tile that a cell would have had. For an outvoted override,
+  those aren't the grid's.
+- Only a label that was saved with an override holds it back from `--style`. One that the season
+  gives to its tile, or to the editor's choice, doesn't.
+- A style that some ground tile has is accepted, even if it changes no cell.
 - If a map can't be drawn, a file that an earlier `reskin` saved for it is left as it is.
 - If two maps would be saved under one name, ignoring case and how an accent is encoded, nothing is
   converted or reskinned.
