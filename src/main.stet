@@ -52,6 +52,7 @@ data ReadOptions {
 data RedrawOptions {
   tiles: cli.File,  // the description of each tile
   plain: Bool,      // if an override's tile is missing, draw the first that has its corners
+  style: Text?,     // draw with the ground tiles that have this label, where there are any
 }
 
 data ReskinOptions {
@@ -64,7 +65,7 @@ data ReskinOptions {
 Command is cli.Cli
 ConvertOptions is cli.Cli { tiles as "-t --tiles FILE", out as "-o --out DIR" }
 ReadOptions is cli.Cli { tiles as "-t --tiles FILE" }
-RedrawOptions is cli.Cli { tiles as "-t --tiles FILE" }
+RedrawOptions is cli.Cli { tiles as "-t --tiles FILE", style as "--style LABEL" }
 ReskinOptions is cli.Cli { tiles as "-t --tiles FILE", out as "-o --out DIR" }
 
 fn load<T: Owned>(file: cli.File, parse: fn(Str) -> T fails Mistake) -> T {
@@ -168,6 +169,16 @@ fn show_file(map: cli.File, options: ReadOptions) {
   io.with_stdout(add => add(report.overview(tiles, painted)))
 }
 
+// Refuses a tileset that lacks the style that was asked for.
+fn load_season(file: cli.File, style: Str?) -> Tileset {
+  tiles = load(file, tileset_file.parse)
+  if style is some(label) and not tiles.labels.any((_, own) => own == label) {
+    fail Mistake { message: "no ground tile has the label \"{label}\"" }.in_file(file.text())
+  }
+
+  tiles
+}
+
 fn redraw_file(map: cli.File, options: RedrawOptions) {
   // What's printed is the drawing of the map that was read.
   claim if succeeds {
@@ -175,16 +186,17 @@ fn redraw_file(map: cli.File, options: RedrawOptions) {
       and identical(path, map.path())
       and last painted_file.parse(tiles, parsed) returned painted
       and parsed == text
-      and last PaintedMap.redraw(drawn, used, plain) returned placed
+      and last PaintedMap.redraw(drawn, used, plain, style) returned placed
       and identical(drawn, painted)
       and identical(used, tiles)
       and plain == options.plain
+      and style == options.style
       and io.printed() == placed_file.write(placed).bytes
   }
 
-  tiles = load(options.tiles, tileset_file.parse)
+  tiles = load_season(options.tiles, options.style)
   painted = load(map, text => painted_file.parse(tiles, text))
-  placed = painted.redraw(tiles, options.plain) catch NoTile(gap) {
+  placed = painted.redraw(tiles, options.plain, options.style) catch NoTile(gap) {
     message = report.missing_tile(tiles, painted, gap.cell, options.plain)
     fail Mistake { message }.in_file(map.text())
   }
@@ -201,7 +213,7 @@ fn reskin_file(tiles: Tileset, map: cli.File, options: ReskinOptions) -> Text {
       and last painted_file.parse(read_with, parsed) returned painted
       and identical(read_with, tiles)
       and parsed == text
-      and last PaintedMap.redraw(drawn, used, plain) returned placed
+      and last PaintedMap.redraw(drawn, used, plain, _) returned placed
       and identical(drawn, painted)
       and identical(used, tiles)
       and plain == options.plain

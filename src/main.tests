@@ -604,6 +604,112 @@ test "an override is listed if the season lacks its terrain" with scenarios {
   })
 }
 
+const snowy_tiles = """
+  terrains water grass
+  100 ground grass grass grass grass
+  112 ground grass grass water water
+  115 ground water water water water
+  200 ground grass grass grass grass as snowy
+  215 ground water water water water as snowy
+  150 decoration rock on 100
+  152 decoration flowers on 100
+  250 decoration rock on 200
+  160 decoration house
+
+  """
+
+const snowy_meadow = "200,200,200,200,-1\n200,215,200,250,152\n200,200,200,160,100\n"
+const snowy_shore = "200,200\n112,112\n215,151\n"
+
+// Starts with two converted maps that have every kind of override, and two seasons with a style.
+fn with_snow(scene: fn()) {
+  with_tool(() => {
+    write_file(
+      "summer.tiles",
+      """
+        terrains grass water
+        0 ground grass grass grass grass
+        12 ground grass grass water water
+        15 ground water water water water
+        42 ground grass grass grass grass
+        50 decoration rock on 0
+        51 decoration rock on 15
+        52 decoration flowers on 0
+        60 decoration house
+
+        """,
+    )
+    write_file(
+      "winter.tiles",
+      snowy_tiles + "42 ground grass grass grass grass\n151 decoration rock on 115\n",
+    )
+    write_file("thaw.tiles", snowy_tiles + "251 decoration rock on 215\n")
+    write_file("meadow.csv", "0,0,0,42,-1\n0,15,0,50,52\n0,0,0,60,100\n")
+    write_file("shore.csv", "0,0\n12,12\n15,51\n")
+    expect run_command("convert meadow.csv shore.csv --tiles summer.tiles --out maps")
+      == CommandResult {
+        stdout: "meadow.csv: 5 by 3, 3 decorations, 4 overrides "
+          + "(1 outvoted, 1 variant, 1 empty, 1 undescribed)\n"
+          + "shore.csv: 2 by 3, 1 decoration, 0 overrides\n",
+      }
+
+    scene()
+  })
+}
+
+test "--style redraws each cell that has a tile in that style" with scenarios {
+  with_snow(() => {
+    expect run_command("redraw {meadow} --tiles winter.tiles --style snowy")
+      == CommandResult { stdout: snowy_meadow }
+    expect run_command("redraw {shore} --tiles winter.tiles --style snowy")
+      == CommandResult { stdout: snowy_shore }
+    expect run_command("redraw {meadow} --tiles thaw.tiles --plain --style snowy")
+      == CommandResult { stdout: snowy_meadow }
+  })
+}
+
+test "--style doesn't stand in for a missing tile" with scenarios {
+  with_snow(() => {
+    expect run_command("redraw {meadow} -t thaw.tiles --style snowy")
+      == failure("{meadow}: cell (3, 0) keeps tile 42, which isn't ground in this tileset")
+    expect run_command("redraw {shore} -t thaw.tiles --style snowy")
+      == failure("{shore}: cell (1, 2) needs a tile for \"decoration rock on 115\"")
+  })
+}
+
+test "--style only takes an override's own label away with --plain" with scenarios {
+  with_levels(() => {
+    add_lines("seasons/winter.tiles", "\n200 ground grass grass grass grass as snowy")
+    redraw = "redraw {shore} --tiles seasons/winter.tiles --style snowy"
+    expect run_command(redraw) == CommandResult { stdout: winter_shore.replace("42", "200") }
+    expect run_command("{redraw} --plain")
+      == CommandResult { stdout: winter_shore.replace("41,42", "200,200") }
+  })
+}
+
+test "--style goes by the season's corners for an older map's overrides" with scenarios {
+  with_seasons(() => {
+    write_file(meadow_output, meadow_without_grounds)
+    add_lines(
+      "winter",
+      "7 ground cliff cliff cliff cliff as icy\n8 ground grass grass grass grass as icy",
+    )
+    expect run_command("redraw {meadow_output} -t winter --style icy")
+      == CommandResult { stdout: "8,8,8,8\n8,7,8,8\n8,8,8,8\n" }
+  })
+}
+
+fn no_such_style(label: Str) -> CommandResult {
+  failure("winter.tiles: no ground tile has the label \"{label}\"")
+}
+
+test "redraw refuses a style that no ground tile has" with scenarios {
+  with_snow(() => {
+    label = each("Snowy", "snow", "snowy ", "", "rock", "grass")
+    expect run_command("redraw {meadow} -t winter.tiles --style '{label}'") == no_such_style(label)
+  })
+}
+
 // Converts some rows to NAME.terrain.json. An older map is saved without its overrides' corners.
 fn convert_rows(name: Str, world: World, is_older: Bool) -> EditorMap {
   write_file("{name}.csv", world.csv())

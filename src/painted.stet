@@ -107,9 +107,34 @@ pub fn PaintedMap.count_plain(self, tiles: Tileset) -> Size {
   })
 }
 
+// Whether `--style` has to leave a cell alone. Only `--plain` lets an override lose its label.
+fn PaintedMap.resists_style(self, cell: Point, plain: Bool) -> Bool {
+  kept = @overrides.get(cell) else return false
+  if kept.reason is :empty | :undescribed { return true }
+  not plain and @kept_grounds.get(kept.tile) is some(look) and look.label is not none
+}
+
+// The tile that a cell shows in a style, or its usual one if the style has none for it.
+pub fn PaintedMap.styled_tile_at(
+  self,
+  tiles: Tileset,
+  cell: Point,
+  plain: Bool,
+  style: Str?,
+) -> Tile? {
+  usual = try @tile_at(tiles, cell, plain)
+  label = style else return usual
+  if @resists_style(cell, plain) { usual } else { tiles.in_style(usual, label) else usual }
+}
+
 pub data NoTile { cell: Point }
 
-pub fn PaintedMap.redraw(self, tiles: Tileset, plain: Bool = false) -> Grid<Tile> {
+pub fn PaintedMap.redraw(
+  self,
+  tiles: Tileset,
+  plain: Bool = false,
+  style: Str? = none,
+) -> Grid<Tile> {
   claim if fails {
     any cell: Point { @has(cell) and @tile_at(tiles, cell, plain) is none }
   }
@@ -118,7 +143,9 @@ pub fn PaintedMap.redraw(self, tiles: Tileset, plain: Bool = false) -> Grid<Tile
   claim if succeeds { result.width == @width() and result.height == @height() }
   claim if succeeds {
     every cell: Point {
-      if @has(cell) { @tile_at(tiles, cell, plain) == result.at(cell) }
+      if @has(cell) {
+        @styled_tile_at(tiles, cell, plain, style) == result.at(cell)
+      }
     }
   }
 
@@ -126,11 +153,11 @@ pub fn PaintedMap.redraw(self, tiles: Tileset, plain: Bool = false) -> Grid<Tile
   for y in 0..@height() {
     for x in 0..@width() {
       cell = Point { x, y }
-      placed.set(cell, @tile_at(tiles, cell, plain) else fail NoTile { cell })
+      placed.set(cell, @styled_tile_at(tiles, cell, plain, style) else fail NoTile { cell })
     }
   }
 
-  proof drawing_has_own_tiles(tiles, self, plain, placed)
+  proof drawing_has_own_tiles(tiles, self, plain, style, placed)
   placed
 }
 
@@ -138,11 +165,14 @@ proof fn drawing_has_own_tiles(
   tiles: Tileset,
   painted: PaintedMap,
   plain: Bool,
+  style: Str?,
   drawn: Grid<Tile>,
 ) {
   require drawn.width == painted.width() and drawn.height == painted.height()
   require every cell: Point {
-    if painted.has(cell) { painted.tile_at(tiles, cell, plain) == drawn.at(cell) }
+    if painted.has(cell) {
+      painted.styled_tile_at(tiles, cell, plain, style) == drawn.at(cell)
+    }
   }
 
   claim draws_only_own_tiles(tiles, painted, drawn)

@@ -246,3 +246,9 @@ pub fn Tileset.decorate(self, ground: Tile?, name: Str) -> Tile? {
     :by_ground(tiles) => tiles.get(try ground)
   }
 }
+
+// The tile that has this one's corners and decoration, on ground with this label, if there is one.
+pub fn Tileset.in_style(self, tile: Tile, label: Str) -> Tile? {
+  ground = try @labelled(try @corners_of(tile), label)
+  if @decorations.get(tile) is some(shown) { @decorate(ground, shown.name) } else { ground }
+}

@@ -23,6 +23,20 @@ test "a label is only found with its own corners" {
   expect meadow().labelled(shore, "worn") is none
 }
 
+test "a tile in a style keeps its corners and its decoration" {
+  var tiles = meadow()
+  expect tiles.in_style(7, "worn") == 1
+  expect tiles.in_style(1, "worn") == 1
+  expect tiles.in_style(7, "Worn") is none
+  expect tiles.in_style(each(2, 40, 50, 99), "worn") is none
+
+  tiles.add_ground(3, shore, "worn")
+  expect tiles.in_style(40, "worn") is none
+
+  tiles.add_decoration(41, Decoration { name: "reeds", ground: 3 })
+  expect tiles.in_style(40, "worn") == 41
+}
+
 test "a decorated tile has the corners of its ground" {
   expect meadow().corners_of(40) == shore
   expect meadow().corners_of(50) is none
