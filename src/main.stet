@@ -59,6 +59,7 @@ data ReskinOptions {
   tiles: cli.File,  // the description of each of the season's tiles
   out: cli.File,    // the folder for the reskinned maps
   plain: Bool,      // if an override's tile is missing, draw the first that has its corners
+  style: Text?,     // draw with the ground tiles that have this label, where there are any
   force: Bool,      // replace CSV maps that are already there, even hand-tiled ones
 }
 
@@ -66,7 +67,10 @@ Command is cli.Cli
 ConvertOptions is cli.Cli { tiles as "-t --tiles FILE", out as "-o --out DIR" }
 ReadOptions is cli.Cli { tiles as "-t --tiles FILE" }
 RedrawOptions is cli.Cli { tiles as "-t --tiles FILE", style as "--style LABEL" }
-ReskinOptions is cli.Cli { tiles as "-t --tiles FILE", out as "-o --out DIR" }
+
+ReskinOptions is cli.Cli {
+  tiles as "-t --tiles FILE", out as "-o --out DIR", style as "--style LABEL"
+}
 
 fn load<T: Owned>(file: cli.File, parse: fn(Str) -> T fails Mistake) -> T {
   text = io.read_text(file.path())
@@ -213,17 +217,18 @@ fn reskin_file(tiles: Tileset, map: cli.File, options: ReskinOptions) -> Text {
       and last painted_file.parse(read_with, parsed) returned painted
       and identical(read_with, tiles)
       and parsed == text
-      and last PaintedMap.redraw(drawn, used, plain, _) returned placed
+      and last PaintedMap.redraw(drawn, used, plain, style) returned placed
       and identical(drawn, painted)
       and identical(used, tiles)
       and plain == options.plain
+      and style == options.style
       and contents == placed_file.plain_csv(placed.rows)
   }
 
   claim if succeeds { saving.save_map returned _ }
 
   painted = load(map, text => painted_file.parse(tiles, text))
-  placed = painted.redraw(tiles, options.plain) catch NoTile(_) {
+  placed = painted.redraw(tiles, options.plain, options.style) catch NoTile(_) {
     fail missing.survey(tiles, painted, options.plain)
   }
 
@@ -243,7 +248,7 @@ fn reskin_files(maps: [cli.File], options: ReskinOptions) {
   claim never uses Stdout except [io.write_stdout]
 
   check_names_differ(maps, map => reskin_name(map, options))
-  tiles = load(options.tiles, tileset_file.parse)
+  tiles = load_season(options.tiles, options.style)
   var failures = 0, lost_output: io.Error? = none, list = MissingList()
   for map in maps {
     outcome = reskin_file(tiles, map, options) catch failure {

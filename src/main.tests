@@ -710,6 +710,40 @@ test "redraw refuses a style that no ground tile has" with scenarios {
   })
 }
 
+test "reskin saves a style under the usual names, and nothing if it's refused" with scenarios {
+  with_snow(() => {
+    reskin = "reskin {meadow} {shore} --tiles winter.tiles --out out"
+    expect run_command("{reskin} --style Snowy") == no_such_style("Snowy")
+    expect ["meadow", "shore"].all(name => read_file("out/{name}.winter.csv") is none)
+
+    expect run_command("{reskin} --style snowy") == CommandResult {
+      stdout: "{meadow}: saved as meadow.winter.csv\n{shore}: saved as shore.winter.csv\n",
+    }
+
+    expect run_command("reskin {shore} --tiles winter.tiles --out out")
+      == not_saved("out/shore.winter.csv: holds a different map, which --force would replace")
+    expect read_file("out/meadow.winter.csv") == snowy_meadow
+    expect read_file("out/shore.winter.csv") == snowy_shore
+  })
+}
+
+test "a style doesn't change reskin's report" with scenarios {
+  with_snow(() => {
+    style = each("", " --style snowy")
+    stdout = """
+      {meadow}: saved as meadow.thaw.csv, 1 drawn plain
+      {shore}: 1 cell can't be drawn
+
+      decoration rock on 115: 1 cell in 1 map, first at (1, 2) in {shore}
+
+      """
+
+    expect run_command("reskin {meadow} {shore} -t thaw.tiles -o out --plain{style}")
+      == CommandResult { ..failure("1 map wasn't saved"), stdout }
+    expect read_file("out/shore.thaw.csv") is none
+  })
+}
+
 // Converts some rows to NAME.terrain.json. An older map is saved without its overrides' corners.
 fn convert_rows(name: Str, world: World, is_older: Bool) -> EditorMap {
   write_file("{name}.csv", world.csv())

@@ -47,3 +47,11 @@ sed 's/[012]/10/g; s/3/13/g' levels/big.csv | cmp - out/big.winter.csv
 
 "$PROGRAM" reskin maps/* -t summer.tiles -o out > /dev/null
 cmp levels/big.csv out/big.summer.csv
+
+cat winter.tiles - > holiday.tiles <<'END'
+20 ground grass grass grass grass as snowy
+END
+
+"$PROGRAM" reskin maps/* -t holiday.tiles -o out --plain --style snowy > styled
+sed 's/winter/holiday/' report | cmp - styled
+sed 's/10/20/g' out/big.winter.csv | cmp - out/big.holiday.csv
