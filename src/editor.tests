@@ -68,15 +68,40 @@ fn EditorMap.ground_in(self, season: World, x: Int, y: Int, plain: Bool) -> Choi
   :missing(name + (saved.label.map(label => " as {label}") else " numbered {kept.tile}"))
 }
 
+// The ground that a style would put in place of a cell's own, by README.md's rules.
+fn EditorMap.styled_ground(
+  self,
+  season: World,
+  x: Int,
+  y: Int,
+  plain: Bool,
+  style: Str,
+  ground: Int,
+) -> Int? {
+  if @overrides.first_where(kept => kept.x == x and kept.y == y) is some(kept) {
+    if kept.reason is "empty" | "undescribed" { return none }
+    has_label = @kept_grounds.any(saved => saved.tile == kept.tile and saved.label is not none)
+    if has_label and not plain { return none }
+  }
+
+  corners = try season.corners_of(ground)
+  season.grounds.first_where(other => other.corners == corners and other.label == style)?.tile
+}
+
 pub data Drawn { x: Int, y: Int, tile: Int?, is_plain: Bool = false, lacks: List<Text> = [] }
 
-fn EditorMap.drawn_in(self, season: World, x: Int, y: Int, plain: Bool) -> Drawn {
+fn EditorMap.drawn_in(self, season: World, x: Int, y: Int, plain: Bool, style: Str?) -> Drawn {
   decoration = @decoration_at(x, y)
   if season.draw(none, decoration) is some(filling) { return Drawn { x, y, tile: filling } }
   choice = @ground_in(season, x, y, plain)
   match choice {
     :own(ground) | :plain(ground) => {
-      tile = season.draw(ground, decoration)
+      var tile = season.draw(ground, decoration)
+      if tile is not none and style is some(label) {
+        styled = @styled_ground(season, x, y, plain, label, ground)
+        tile = season.draw(styled, decoration) else tile
+      }
+
       var lacks = List<Text>()
       if tile is none and decoration is some(name) { lacks.push("decoration {name} on {ground}") }
       Drawn { x, y, tile, is_plain: choice is :plain(_), lacks }
@@ -89,14 +114,14 @@ fn EditorMap.drawn_in(self, season: World, x: Int, y: Int, plain: Bool) -> Drawn
   }
 }
 
-pub fn EditorMap.cells_in(self, season: World, plain: Bool) -> List<List<Drawn>> {
+pub fn EditorMap.cells_in(self, season: World, plain: Bool, style: Str?) -> List<List<Drawn>> {
   List.filled_by(@corners.size - 1, y => {
-    List.filled_by(@corners[0].size - 1, x => @drawn_in(season, x, y, plain))
+    List.filled_by(@corners[0].size - 1, x => @drawn_in(season, x, y, plain, style))
   })
 }
 
-pub fn EditorMap.reskin(self, season: World, plain: Bool) -> List<List<Int?>> {
-  @cells_in(season, plain).map(row => row.map(cell => cell.tile))
+pub fn EditorMap.reskin(self, season: World, plain: Bool, style: Str?) -> List<List<Int?>> {
+  @cells_in(season, plain, style).map(row => row.map(cell => cell.tile))
 }
 
 // The lines of the list of missing tiles, for these maps' names and cells.

@@ -762,20 +762,29 @@ test "reskin prints and saves what the model does" (recipe: Recipe, seed: u64, p
     with scenarios {
   set_time_limit(120s)
   summer = recipe.world()
-  winter = summer.next_season(seed)
+  var winter = summer.next_season(seed)
+  style: Text? = each(none, "pré")
+  if style is some(label) { winter = winter.with_style(label, seed) }
   half = summer.rows.size / 2
   parts = [("c", summer.rows[half..]), ("a", summer.rows[..1]), ("b", summer.rows[..half + 1])]
   with_tool(() => {
     write_file("summer", summer.tileset_text())
     write_file("winter", winter.tileset_text())
     drawings = parts.map(((name, rows)) => {
-      convert_rows(name, World { ..summer, rows }, is_older: name == "a").cells_in(winter, plain)
+      convert_rows(name, World { ..summer, rows }, is_older: name == "a")
+        .cells_in(winter, plain, style)
     })
 
     paths = parts.map(part => "new/{part.0}.terrain.json")
-    ran = run_command(
-      "reskin {paths.join(" ")} -t winter -o out{if plain { " --plain" } else { "" }}"
-    )
+    var command = "reskin {paths.join(" ")} -t winter -o out"
+    if plain { command += " --plain" }
+    if style is some(label) { command += " --style '{label}'" }
+    ran = run_command(command)
+    if style is some(label) and winter.grounds.all(ground => ground.label != label) {
+      expect ran == failure("winter: no ground tile has the label \"{label}\"")
+      return
+    }
+
     var expected = "", maps = List<(Text, List<Drawn>)>()
     for at, drawing in drawings {
       name = "{parts[at].0}.winter.csv"

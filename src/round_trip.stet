@@ -45,6 +45,7 @@ pub fn convert_and_reskin(
   placed: Grid<Tile>,
   season: Tileset,
   plain: Bool,
+  style: Str? = none,
 ) -> Grid<Tile> {
   claim if succeeds {
     promises.keeps_overridden_corners(own, placed, convert(own, placed), season, result)
@@ -56,8 +57,8 @@ pub fn convert_and_reskin(
 
   painted = convert(own, placed)
   restored = painted_file.parse(season, painted_file.write(own, painted))
-  drawn = restored.redraw(season, plain)
-  proof overrides_keep_corners(own, placed, painted, season, restored, plain, drawn)
+  drawn = restored.redraw(season, plain, style)
+  proof overrides_keep_corners(own, placed, painted, season, restored, plain, style, drawn)
   drawn
 }
 

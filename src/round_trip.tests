@@ -109,13 +109,15 @@ fn first_gap(rows: [List<Int?>]) -> Point? {
 
 test "a reskin follows each override, or names the first gap" (recipe: Recipe, seed: u64) {
   summer = recipe.world()
-  winter = summer.next_season(seed)
   plain = each(false, true)
-  expected = open_in_editor(summer).reskin(winter, plain)
+  style: Text? = each(none, "pré")
+  var winter = summer.next_season(seed)
+  if style is some(label) { winter = winter.with_style(label, seed) }
+  expected = open_in_editor(summer).reskin(winter, plain, style)
   own = tileset_file.parse(summer.tileset_text())
   season = tileset_file.parse(winter.tileset_text())
   placed = placed_file.parse(summer.csv())
-  drawn = convert_and_reskin(own, placed, season, plain) catch NoTile(gap) {
+  drawn = convert_and_reskin(own, placed, season, plain, style) catch NoTile(gap) {
     expect gap.cell == first_gap(expected)
     return
   }

@@ -161,6 +161,24 @@ pub fn World.next_season(self, seed: u64) -> World {
   season
 }
 
+// The same world with a second look for most of its ground, and some of the decorations on that.
+pub fn World.with_style(self, label: Str, seed: u64) -> World {
+  var rng = random.new(seed), styled = copy self
+  for index, ground in @grounds {
+    is_taken = styled.grounds.any(other => other.corners == ground.corners and other.label == label)
+    if is_taken or rng.chance(0.3) { continue }
+    tile = 5000 + index * 3
+    styled.grounds.push(Ground { ..ground, tile, label })
+    for offset, ornament in @ornaments.filter(ornament => ornament.ground == ground.tile) {
+      if rng.chance(0.5) {
+        styled.ornaments.push(Ornament { ..ornament, tile: tile + 1 + offset, ground: tile })
+      }
+    }
+  }
+
+  styled
+}
+
 // Half of the decorations come before their ground tiles.
 pub fn World.tileset_text(self) -> Text {
   grounds = @grounds.map(ground => {

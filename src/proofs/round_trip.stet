@@ -9,6 +9,7 @@ proof fn overrides_keep_corners(
   season: Tileset,
   restored: PaintedMap,
   plain: Bool,
+  style: Str?,
   drawn: Grid<Tile>,
 ) {
   require promises.redraws_as_original(own, placed, painted)
@@ -18,7 +19,9 @@ proof fn overrides_keep_corners(
   require painted_file.has_same_overrides(restored, painted)
   require drawn.width == restored.width() and drawn.height == restored.height()
   require every cell: Point {
-    if restored.has(cell) { restored.tile_at(season, cell, plain) == drawn.at(cell) }
+    if restored.has(cell) {
+      restored.styled_tile_at(season, cell, plain, style) == drawn.at(cell)
+    }
   }
 
   claim promises.keeps_overridden_corners(own, placed, painted, season, drawn)
