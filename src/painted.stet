@@ -122,6 +122,19 @@ pub fn PaintedMap.styled_tile_at(
   plain: Bool,
   style: Str?,
 ) -> Tile? {
+  require @has(cell)
+  claim never panics
+  claim if style is none { result == @tile_at(tiles, cell, plain) }
+
+  // A style never changes whether a cell can be drawn, nor its corners or its decoration.
+  claim (result is none) == (@tile_at(tiles, cell, plain) is none)
+  claim if @tile_at(tiles, cell, plain) is some(usual) and result is some(drawn) {
+    promises.are_alike(tiles, usual, drawn)
+      and if style is some(label) {
+        promises.follows_style(tiles, self, cell, plain, label, usual, drawn)
+      }
+  }
+
   usual = try @tile_at(tiles, cell, plain)
   label = style else return usual
   if @resists_style(cell, plain) { usual } else { tiles.in_style(usual, label) else usual }
@@ -151,7 +164,11 @@ pub fn PaintedMap.redraw(
 
   var placed = grid.filled_by(@width(), @height(), _ => 0)
   for y in 0..@height() {
+    invariant is_drawn_up_to(tiles, self, plain, style, placed, 0, y)
+
     for x in 0..@width() {
+      invariant is_drawn_up_to(tiles, self, plain, style, placed, x, y)
+
       cell = Point { x, y }
       placed.set(cell, @styled_tile_at(tiles, cell, plain, style) else fail NoTile { cell })
     }
@@ -159,6 +176,23 @@ pub fn PaintedMap.redraw(
 
   proof drawing_has_own_tiles(tiles, self, plain, style, placed)
   placed
+}
+
+// Whether the cells before (x, y), in reading order, have their tiles.
+spec fn is_drawn_up_to(
+  tiles: Tileset,
+  painted: PaintedMap,
+  plain: Bool,
+  style: Str?,
+  drawn: Grid<Tile>,
+  x: Int,
+  y: Int,
+) -> Bool {
+  drawn.width == painted.width() and drawn.height == painted.height() and every cell: Point {
+    if painted.has(cell) and (cell.y < y or (cell.y == y and cell.x < x)) {
+      painted.styled_tile_at(tiles, cell, plain, style) == drawn.at(cell)
+    }
+  }
 }
 
 proof fn drawing_has_own_tiles(

@@ -227,6 +227,42 @@ pub spec fn is_first_with(season: Tileset, names: CornerNames, found: Tile?) -> 
   }
 }
 
+// Whether two tiles have the same corners and the same decoration, or none.
+pub spec fn are_alike(tiles: Tileset, a: Tile, b: Tile) -> Bool {
+  tiles.described_corners(a) == tiles.described_corners(b)
+    and tiles.decorations.get(a)?.name == tiles.decorations.get(b)?.name
+}
+
+pub spec fn is_styled_form(tiles: Tileset, usual: Tile, label: Str, tile: Tile) -> Bool {
+  are_alike(tiles, usual, tile) and tiles.described_label(tile) == label
+}
+
+// The label that was saved with a cell's override.
+spec fn saved_label_at(painted: PaintedMap, cell: Point) -> Text? {
+  kept = try painted.overrides.get(cell)
+  (try painted.kept_grounds.get(kept.tile)).label
+}
+
+// Whether `drawn` is the tile that a style gives a cell whose tile would otherwise be `usual`.
+pub spec fn follows_style(
+  tiles: Tileset,
+  painted: PaintedMap,
+  cell: Point,
+  plain: Bool,
+  label: Str,
+  usual: Tile,
+  drawn: Tile,
+) -> Bool {
+  is_exempt = unknown_tile_at(painted, cell) is not none
+    or (not plain and saved_label_at(painted, cell) is not none)
+
+  if not is_exempt and any tile: Tile { is_styled_form(tiles, usual, label, tile) } {
+    is_styled_form(tiles, usual, label, drawn)
+  } else {
+    drawn == usual
+  }
+}
+
 // What a map needs if it's to be read back from its file.
 pub spec fn is_well_formed(tiles: Tileset, painted: PaintedMap) -> Bool {
   painted.width() > 0

@@ -1,4 +1,5 @@
 // What each tile shows, and the editor's rules for choosing a tile.
+import ./promises
 
 // A tile's number, as the old maps give it.
 pub type Tile = Int
@@ -249,6 +250,10 @@ pub fn Tileset.decorate(self, ground: Tile?, name: Str) -> Tile? {
 
 // The tile that has this one's corners and decoration, on ground with this label, if there is one.
 pub fn Tileset.in_style(self, tile: Tile, label: Str) -> Tile? {
+  claim every other: Tile {
+    (result == other) == promises.is_styled_form(self, tile, label, other)
+  }
+
   ground = try @labelled(try @corners_of(tile), label)
   if @decorations.get(tile) is some(shown) { @decorate(ground, shown.name) } else { ground }
 }
