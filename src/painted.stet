@@ -164,8 +164,6 @@ pub fn PaintedMap.redraw(
 
   var placed = grid.filled_by(@width(), @height(), _ => 0)
   for y in 0..@height() {
-    invariant is_drawn_up_to(tiles, self, plain, style, placed, 0, y)
-
     for x in 0..@width() {
       invariant is_drawn_up_to(tiles, self, plain, style, placed, x, y)
 
