@@ -37,6 +37,7 @@ Build it with `stet build -o tmp/terrain`, and then:
 - `redraw` prints the tiles as CSV, with the map's own tileset or another season's. If a cell can't
   be drawn, it prints nothing and names the first such cell.
 - `reskin` saves what `redraw` would print for any number of maps, and lists every missing tile.
+  Both take `--style LABEL`, to draw with the season's tiles that have that label.
 
 The exit code is 0 for success, 1 for a problem with a file or the output, and 2 for a wrong command
 line. `show` and `redraw` stop quietly with 141 if their reader goes away, as with `| head`.
@@ -85,6 +86,22 @@ maps' order, and then reading order.
 | `decoration rock on 215` | The season has the ground, as tile 215, but no rock on it. |
 | `decoration rock on ground …` | The ground is missing too. The cell counts on both lines. |
 
+## Styles
+
+With `--style snowy`, `redraw` and `reskin` first work out each cell as above, with `--plain` if
+it's given. Then, if the tileset has a ground tile labelled `snowy` with the same corners as the
+cell's ground, the cell is drawn with that tile, and any decoration goes on it. A cell stays as it
+was if:
+
+- The tileset doesn't have its decoration on the new tile, or its decoration fills it.
+- Its override is `empty` or `undescribed`.
+- Its override was saved with a label, such as `worn`, and you didn't give `--plain`. Only `--plain`
+  lets an override lose its label.
+
+Labels are compared exactly. If no ground tile has the label, the run is refused with exit code 1,
+and nothing is drawn or saved. A style changes neither `reskin`'s report nor its file names, so
+give it an `--out` folder of its own, or use `--force` to replace the season's usual drawings.
+
 ## Files
 
 **An old map** is a CSV file with a tile number for each cell, and -1 for an empty one. It holds one
@@ -103,7 +120,8 @@ Layers of one row each can't be told from one map, nor can layers with no extra 
 A `#` starts a comment only at the start of a line or after white space, so `rock#2` is one name.
 
 A ground tile may end with a one-word label, by which an override finds it in another season. Two
-tiles can't have the same corners and label. Labels don't change the editor's choice.
+tiles can't have the same corners and label. Labels don't change the editor's choice, but `--style`
+chooses by them.
 
 **A converted map** is JSON, with these members:
 
@@ -158,11 +176,12 @@ themselves, and not by the converter's code.
 **Proved of the files** (src/round_trip.stet, src/painted_file.stet):
 
 - With the same tileset, a saved map is always accepted and reads back unchanged. So the rules above
-  hold of the file too, and redrawing it prints the tiles that were read from the old map.
+  hold of the file too, and redrawing it without `--style` prints the tiles that were read from the
+  old map.
 - An old map in the form that `redraw` prints is always accepted, and comes back byte for byte.
 - If any tileset redraws a newly saved map, each cell with an `outvoted` or `variant` override has
   its original tile's four corners, by name, or else a decoration that fills it. Without `--plain`,
-  it also has that tile's label, if there was one.
+  it also has that tile's label, if there was one. Both hold with any `--style` too.
 
 **Proved of reskinning** (src/painted.stet, src/missing.stet):
 
@@ -173,11 +192,14 @@ themselves, and not by the converter's code.
   and keeps the earlier map as the first.
 - Ground is only counted as missing if the season has no such tile. Which of the four forms names
   it is only tested.
+- `--style` never changes a cell's corners or its decoration, nor which cells can be drawn. A cell
+  gets its tile in that style whenever the rules above give it one, and otherwise stays as it was.
 
 **Proved of the commands** (src/main.stet, src/saving.stet):
 
 - `convert` saves the conversion of all the text that it read from a map's file. `redraw` prints,
-  and `reskin` saves, the drawing of all that it read, with `--plain` only if you gave it.
+  and `reskin` saves, the drawing of all that it read, with `--plain` and `--style` just as you
+  gave them.
 - Once a batch has tried one map, it tries them all, and only succeeds if each was saved. The
   compiler checks that it only prints by a call that reports lost output and doesn't end the run.
 - A save only replaces a different file if you gave `--force` and that file is recognized: by
@@ -197,6 +219,7 @@ that the real editor chooses the first tile.
   unevenly spaced rows.
 - That another season's tileset finds the terrains by name, and draws the right tiles for them.
 - That `--plain` stands in whenever it can, and how many cells were drawn plain.
+- Refusing a style that no ground tile has, and that a style doesn't change `reskin`'s report.
 - Which cell `redraw` names, and reading and drawing older maps.
 - That `reskin` adds every map that can't be drawn to the list, and the list's wording and order.
 - That the JSON is as described above, which reason an override gets, and recognizing a converted
@@ -208,7 +231,7 @@ that the real editor chooses the first tile.
 src/round_trip.tests compares saved maps with a model of the editor, on generated tilesets in no
 order of number and maps of up to 24 by 24. The readers' tests lay those out with generated spacing,
 comments and line ends. src/main.tests compares all that `reskin` prints and saves with that model,
-for generated seasons. The scripts in test/ try up to a million cells.
+for generated seasons, with and without a style. The scripts in test/ try up to a million cells.
 
 A map of 1,000 by 1,000 converts in under a second, or in about four if every corner is a tie.
 Terrains are looked up one by one, so a tileset with thousands of them is slow.
