@@ -159,7 +159,7 @@ no votes gets the terrain of the nearest corner that has some, counting along ro
 
 **Proved of the conversion,** for every tileset and map (src/promises.stet):
 
-- Redrawing a converted map with its overrides gives the original tile in every cell.
+- Redrawing a converted map with its overrides, and no style, gives the original tile in every cell.
 - A corner on which all touching tiles agree gets that terrain. Tiles with no corners don't count.
 - No corner gets a terrain that has fewer votes than another.
 - A corner with no votes gets the terrain of a nearest corner that has some, or the first terrain if
