@@ -159,7 +159,8 @@ no votes gets the terrain of the nearest corner that has some, counting along ro
 
 **Proved of the conversion,** for every tileset and map (src/promises.stet):
 
-- Redrawing a converted map with its overrides, and no style, gives the original tile in every cell.
+- Redrawing a converted map with its own tileset, and without `--plain` or `--style`, gives the
+  original tile in every cell.
 - A corner on which all touching tiles agree gets that terrain. Tiles with no corners don't count.
 - No corner gets a terrain that has fewer votes than another.
 - A corner with no votes gets the terrain of a nearest corner that has some, or the first terrain if
@@ -176,8 +177,7 @@ themselves, and not by the converter's code.
 **Proved of the files** (src/round_trip.stet, src/painted_file.stet):
 
 - With the same tileset, a saved map is always accepted and reads back unchanged. So the rules above
-  hold of the file too, and redrawing it without `--style` prints the tiles that were read from the
-  old map.
+  hold of the file too.
 - An old map in the form that `redraw` prints is always accepted, and comes back byte for byte.
 - If any tileset redraws a newly saved map, each cell with an `outvoted` or `variant` override has
   its original tile's four corners, by name, or else a decoration that fills it. Without `--plain`,
@@ -185,21 +185,21 @@ themselves, and not by the converter's code.
 
 **Proved of reskinning** (src/painted.stet, src/missing.stet):
 
-- An override that was saved with its corners finds the tile that the rules above give it, by label,
-  number or order, and only finds none if the season has no such tile.
-- A map's tallies count each cell that can't be drawn once under each tile that it lacks, and no
-  other cell, and give the first in reading order. Adding a map's tallies to the list loses none,
-  and keeps the earlier map as the first.
-- Ground is only counted as missing if the season has no such tile. Which of the four forms names
-  it is only tested.
+- For an override that was saved with its corners, the search by label, number or order follows the
+  rules under "Reskinning". It only finds nothing if the season has no such tile. That the cell is
+  then drawn with the tile that was found is only tested.
+- Each cell that can't be drawn is counted once under each tile that it lacks, and no other cell is
+  counted. Adding a map to the list loses no count, and "first at" is the first such cell.
+- Ground is only listed as missing if the season has no such tile. That the list names the very
+  ground that the cell needs is only tested.
 - `--style` never changes a cell's corners or its decoration, nor which cells can be drawn. A cell
-  gets its tile in that style whenever the rules above give it one, and otherwise stays as it was.
+  gets its tile in that style whenever the rules under "Styles" give it one, and otherwise stays as
+  it was.
 
 **Proved of the commands** (src/main.stet, src/saving.stet):
 
 - `convert` saves the conversion of all the text that it read from a map's file. `redraw` prints,
-  and `reskin` saves, the drawing of all that it read, with `--plain` and `--style` just as you
-  gave them.
+  and `reskin` saves, the drawing of all that it read.
 - Once a batch has tried one map, it tries them all, and only succeeds if each was saved. The
   compiler checks that it only prints by a call that reports lost output and doesn't end the run.
 - A save only replaces a different file if you gave `--force` and that file is recognized: by
@@ -217,8 +217,12 @@ that the real editor chooses the first tile.
 - Reading a tileset's description, including that its tiles stay in order.
 - Reading an old map with spaces, blank lines or other untidiness, and refusing damaged files and
   unevenly spaced rows.
-- That another season's tileset finds the terrains by name, and draws the right tiles for them.
-- That `--plain` stands in whenever it can, and how many cells were drawn plain.
+- That another season's tileset finds the terrains and decorations by name, and draws the right
+  tiles for them.
+- That `--plain` and `--style` get from the command line to the drawing, and `--plain` to the list
+  of missing tiles.
+- That `--plain` stands in whenever it can, and only for an override whose own tile is missing, and
+  how many cells were drawn plain.
 - Refusing a style that no ground tile has, and that a style doesn't change `reskin`'s report.
 - Which cell `redraw` names, and reading and drawing older maps.
 - That `reskin` adds every map that can't be drawn to the list, and the list's wording and order.
