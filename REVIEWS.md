@@ -1,5 +1,60 @@
 # Reviews
 
+## 2027-01-08, a second look
+
+**One small bug found,** and no lost data or wrong drawing. I looked where the review below didn't,
+all with the built program:
+
+- 6,000 random conversions, with tile numbers up to the 64-bit limits, checked against README.md:
+  each corner's votes, each override and its reason, and the round trip. No tie went needlessly to a
+  later terrain, and no other choice at one corner would have saved an override. For 1,200 of them
+  I checked `show`'s picture and its list of overrides too.
+- The command line: repeated options, many forms of `--out`, inputs reached through links, names
+  that are very long or aren't UTF-8, and closed standard streams.
+- Converted maps that were edited by hand: reformatted, doubled, or with extra or repeated members.
+- Bigger and odder maps. A million cells in one row or column convert in under 4 s, and 2,048 by
+  2,048 with every corner tied in 21 s. A nearly empty 4,096 by 4,096 takes 15 s and 3 GB, and is
+  saved as 855 MB. With 5,000 terrains, redrawing a million cells takes 11 s.
+
+### Bug: a linked tileset or map is refused if the link is inside the `--out` folder
+
+**Input.** `art/summer.tiles` and `levels/lake.csv` are copies of the files in example/. In `levels`:
+
+    ln -s ../art/summer.tiles .
+    terrain convert lake.csv --tiles summer.tiles --out .
+
+**The right answer** is to save `lake.terrain.json` and exit with 0. Both files are valid, readable
+and named on the command line, and the same command works with `--out maps`. README.md also says
+that `reskin` saves what `redraw` would print, and neither it nor NOTES.md rules out a link.
+
+**What it did.** It saved nothing, and exited with 1:
+
+    Limits: denied a read of "summer.tiles", since a symbolic link leads it out of its folder, …
+    terrain: summer.tiles: access is denied
+
+The first line goes on to advise editing package.stet, which a user of the command can't act on.
+`reskin maps/lake.terrain.json --tiles summer.tiles --out .` fails in the same way, though `redraw`
+prints that map with that tileset. So does a linked map, or a file in a linked folder. A link that
+stays inside the `--out` folder works, and so does naming the file by its real path.
+
+### For the owner to decide
+
+These follow from README.md or NOTES.md, so they aren't bugs. The seven below are still open too,
+and the examples use their tilesets.
+
+1. **A flipped tile keeps its summer number, unless the tileset has a line for it.** Tiled writes a
+   flip by adding 2,147,483,648. `0,2147483648,0` is reskinned as `100,2147483648,100`, and `reskin`
+   only says "saved". This is a likely way to meet gap 3 below.
+2. **Converting with the wrong season's tileset succeeds.** `convert --tiles winter.tiles --force`
+   on a summer map replaces its good converted map with one that's all `undescribed` overrides. The
+   summary counts them, but the exit code is 0, and a reskin then saves the summer numbers as they
+   were. Converting again with the right tileset mends it.
+3. **A map that can't be drawn leaves its earlier drawing in `--out`, even with `--force`.** The run
+   exits with 1, but doesn't mention that file. So the folder looks complete, with a stale level.
+4. **The list of missing tiles can ask for ground that no level ever showed.** If the season lacks a
+   house that fills its cell, `0,60,15` asks for `ground grass water grass water` and a house on it.
+   One house tile would do, and the list doesn't say so.
+
 ## 2027-01-08, after `--style`
 
 **No bug found.** What I tried, all with the built program:
