@@ -717,7 +717,8 @@ test "reskin saves a style under the usual names, and nothing if it's refused" w
     expect ["meadow", "shore"].all(name => read_file("out/{name}.winter.csv") is none)
 
     expect run_command("{reskin} --style snowy") == CommandResult {
-      stdout: "{meadow}: saved as meadow.winter.csv\n{shore}: saved as shore.winter.csv\n",
+      stdout: "{meadow}: saved as meadow.winter.csv, 1 unchecked, first at (4, 2)\n"
+        + "{shore}: saved as shore.winter.csv\n",
     }
 
     expect run_command("reskin {shore} --tiles winter.tiles --out out")
@@ -731,7 +732,7 @@ test "a style doesn't change reskin's report" with scenarios {
   with_snow(() => {
     style = each("", " --style snowy")
     stdout = """
-      {meadow}: saved as meadow.thaw.csv, 1 drawn plain
+      {meadow}: saved as meadow.thaw.csv, 1 drawn plain, 1 unchecked, first at (4, 2)
       {shore}: 1 cell can't be drawn
 
       decoration rock on 115: 1 cell in 1 map, first at (1, 2) in {shore}
@@ -741,6 +742,82 @@ test "a style doesn't change reskin's report" with scenarios {
     expect run_command("reskin {meadow} {shore} -t thaw.tiles -o out --plain{style}")
       == CommandResult { ..failure("1 map wasn't saved"), stdout }
     expect read_file("out/shore.thaw.csv") is none
+  })
+}
+
+const two_unchecked = "2 unchecked, first at (2, 0)"
+
+// Starts with two converted maps, of which the meadow has a flipped tile and an unknown one.
+fn with_unknown_tiles(scene: fn()) {
+  with_tool(() => {
+    grass = "ground grass grass grass grass"
+    write_file(
+      "summer.tiles",
+      season("grass water", [(0, "grass"), (15, "water"), (42, "grass")])
+        + "12 ground grass grass water water\n40 {grass} as worn\n60 decoration house\n",
+    )
+    write_file(
+      "winter.tiles",
+      season("water grass", [(100, "grass"), (115, "water")])
+        + "112 ground grass grass water water\n140 {grass} as worn\n200 {grass} as snowy\n"
+        + "160 decoration house\n",
+    )
+    write_file("dry.tiles", season("grass", [(300, "grass")]) + "340 {grass} as worn\n")
+    write_file("spring.tiles", season("grass", [(400, "grass")]) + "401 {grass} as snowy\n")
+    write_file("meadow.csv", "0,40,115\n-1,2147483648,0\n")
+    write_file("shore.csv", "40,42,60\n12,12,12\n15,15,15\n")
+    expect run_command("convert meadow.csv shore.csv --tiles summer.tiles --out maps")
+      == CommandResult {
+        stdout: "meadow.csv: 3 by 2, 0 decorations, 4 overrides "
+          + "(1 variant, 1 empty, 2 undescribed)\n"
+          + "shore.csv: 3 by 3, 1 decoration, 2 overrides (2 variant)\n",
+      }
+
+    scene()
+  })
+}
+
+test "reskin counts the cells that keep their numbers unchecked" with scenarios {
+  with_unknown_tiles(() => {
+    expect run_command("reskin {meadow} -t winter.tiles -o out --style snowy")
+      == CommandResult { stdout: "{meadow}: saved as meadow.winter.csv, {two_unchecked}\n" }
+    expect read_file("out/meadow.winter.csv") == "200,140,115\n-1,2147483648,200\n"
+    expect run_command("redraw {meadow} --tiles winter.tiles --style snowy")
+      == CommandResult { stdout: "200,140,115\n-1,2147483648,200\n" }
+
+    expect run_command("reskin {meadow} -t spring.tiles -o out --plain --style snowy")
+      == CommandResult {
+        stdout: "{meadow}: saved as meadow.spring.csv, 1 drawn plain, {two_unchecked}\n",
+      }
+  })
+}
+
+const older_with_house = """
+  \{"format": "terrain-map/1", "terrains": ["grass", "water"],
+  "corners": [[0, 0, 0, 0], [0, 0, 0, 0]], "decorations": [\{"x": 0, "y": 0, "name": "house"}],
+  "overrides": [\{"x": 0, "y": 0, "tile": 140, "reason": "variant"},
+  \{"x": 2, "y": 0, "tile": 115, "reason": "outvoted"}]}
+  """
+
+test "an older map's override is unchecked, unless a decoration fills its cell" with scenarios {
+  with_unknown_tiles(() => {
+    write_file("old.terrain.json", older_with_house)
+    expect run_command("reskin old.terrain.json -t winter.tiles -o out").stdout
+      == "old.terrain.json: saved as old.winter.csv, 1 unchecked, first at (2, 0)\n"
+
+    write_file("hut", season("grass water", [(100, "grass"), (115, "water"), (140, "grass")]))
+    add_lines("hut", "160 decoration house on 140\n")
+    expect run_command("reskin old.terrain.json -t hut -o out").stdout
+      == "old.terrain.json: saved as old.hut.csv, 2 unchecked, first at (0, 0)\n"
+  })
+}
+
+test "the first unchecked cell goes by reading order, and not by the file's" with scenarios {
+  with_seasons(() => {
+    // The override at (1, 1) is now listed after this one.
+    write_file(meadow_output, meadow_without_grounds.replace(`3, "y": 0`, `0, "y": 2`))
+    expect run_command("reskin {meadow_output} -t summer -o out").stdout
+      == "{meadow_output}: saved as meadow.summer.csv, 2 unchecked, first at (1, 1)\n"
   })
 }
 
