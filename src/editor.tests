@@ -88,7 +88,24 @@ fn EditorMap.styled_ground(
   season.grounds.first_where(other => other.corners == corners and other.label == style)?.tile
 }
 
-pub data Drawn { x: Int, y: Int, tile: Int?, is_plain: Bool = false, lacks: List<Text> = [] }
+// Whether a cell has an override of which nothing says what it looked like.
+fn EditorMap.keeps_unknown_tile(self, x: Int, y: Int) -> Bool {
+  kept = @overrides.first_where(kept => kept.x == x and kept.y == y) else return false
+  match kept.reason {
+    "empty" => false
+    "undescribed" => true
+    else => @kept_grounds.all(saved => saved.tile != kept.tile)
+  }
+}
+
+pub data Drawn {
+  x: Int,
+  y: Int,
+  tile: Int?,
+  is_plain: Bool = false,
+  is_unchecked: Bool = false,
+  lacks: List<Text> = [],
+}
 
 fn EditorMap.drawn_in(self, season: World, x: Int, y: Int, plain: Bool, style: Str?) -> Drawn {
   decoration = @decoration_at(x, y)
@@ -104,7 +121,8 @@ fn EditorMap.drawn_in(self, season: World, x: Int, y: Int, plain: Bool, style: S
 
       var lacks = List<Text>()
       if tile is none and decoration is some(name) { lacks.push("decoration {name} on {ground}") }
-      Drawn { x, y, tile, is_plain: choice is :plain(_), lacks }
+      is_unchecked = @keeps_unknown_tile(x, y)
+      Drawn { x, y, tile, is_plain: choice is :plain(_), is_unchecked, lacks }
     }
     :missing(ground) => {
       var lacks: List<Text> = [ground]

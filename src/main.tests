@@ -872,7 +872,12 @@ test "reskin prints and saves what the model does" (recipe: Recipe, seed: u64, p
         expect read_file("out/{name}") is none
       } else {
         stand_ins = cells.count(cell => cell.is_plain)
-        ending = if stand_ins > 0 { ", {stand_ins} drawn plain" } else { "" }
+        var ending = if stand_ins > 0 { ", {stand_ins} drawn plain" } else { "" }
+        unchecked = cells.filter(cell => cell.is_unchecked)
+        if unchecked.first() is some(first) {
+          ending += ", {unchecked.size} unchecked, first at ({first.x}, {first.y})"
+        }
+
         expected += "{paths[at]}: saved as {name}{ending}\n"
         rows = drawing.map(row => row.filter_map(cell => cell.tile))
         expect read_file("out/{name}") == World { ..winter, rows }.csv()
