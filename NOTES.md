@@ -24,6 +24,7 @@
     that it lacks, and no other cell is counted.
 11. `reskin` only replaces a different file if I ask it to, and only if that reads as a CSV map.
 12. `--style` never changes a cell's corners or its decoration, nor which cells can be drawn.
+13. Every saved level with an unchecked cell is reported with its exact count.
 
 ## Other rules
 - The formats in README.md are the right ones.

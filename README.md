@@ -53,14 +53,22 @@ of the season's tiles that has its original corners, and any decoration goes on 
 - Otherwise its tile is missing. But with `--plain`, which `redraw` and `reskin` both have, it takes
   the first listed, and is "drawn plain".
 
-A cell that the season's decoration fills lacks nothing. `empty` and `undescribed` overrides keep
-their numbers unchecked, since nothing says what they looked like. In a map that was saved without
-`kept_grounds`, an override keeps its number, which only has to be ground. Convert a map again with
-`--force` to record its overrides' corners, or labels that you've added since.
+A cell that the season's decoration fills lacks nothing, and an `empty` cell stays empty.
+
+**Some cells can't be checked,** since nothing says what they looked like. An `undescribed` override
+keeps its old number, which the season may lack, or use for something else. **Flipped and rotated
+tiles meet this limit:** each is a number of its own, such as 2147483648, and is `undescribed` unless
+the map's own tileset has a line for it. An `outvoted` or `variant` override that was saved without
+`kept_grounds` keeps its number too, which only has to be ground.
+
+`reskin` saves such a map and succeeds, but says how many cells are "unchecked", and which is first
+in reading order. Empty cells don't count, nor do those that the season's decoration fills. Convert
+a map again with `--force` to record its overrides' corners, or tiles and labels that you've
+described since.
 
     $ terrain reskin maps/*.terrain.json --tiles winter.tiles --out out --plain
     maps/lake.terrain.json: saved as lake.winter.csv
-    maps/meadow.terrain.json: saved as meadow.winter.csv, 2 drawn plain
+    maps/meadow.terrain.json: saved as meadow.winter.csv, 2 drawn plain, 1 unchecked, first at (2, 0)
     maps/shore.terrain.json: 3 cells can't be drawn
 
     ground grass grass water water: 3 cells in 1 map, first at (0, 1) in maps/shore.terrain.json

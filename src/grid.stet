@@ -13,6 +13,14 @@ pub spec fn Point.steps_to(self, other: Point) -> Int {
   max(@x - other.x, other.x - @x) + max(@y - other.y, other.y - @y)
 }
 
+// Whether this point comes first in reading order.
+pub spec fn Point.is_before(self, other: Point) -> Bool {
+  @y < other.y or (@y == other.y and @x < other.x)
+}
+
+// How many of a map's cells are of some kind, and the first of them in reading order.
+pub data Tally { cells: Int, first: Point }
+
 pub type Grid<T> {
   pub readonly width: Size,
   pub readonly height: Size,

@@ -14,6 +14,7 @@ import ./report
 import ./saving
 import ./tileset { Tileset }
 import ./tileset_file
+import ./unchecked
 
 // Every write goes through the check that protects existing files.
 claim never uses files except [files.read, saving.save_map]
@@ -234,7 +235,7 @@ fn reskin_file(tiles: Tileset, map: cli.File, options: ReskinOptions) -> Text {
 
   name = reskin_name(map, options)
   saving.save_map(options.out.path(), name, placed_file.write(placed), :csv, options.force)
-  report.saved_as(name, painted.count_plain(tiles))
+  report.saved_as(name, painted.count_plain(tiles), unchecked.tally(tiles, painted))
 }
 
 fn reskin_files(maps: [cli.File], options: ReskinOptions) {

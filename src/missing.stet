@@ -1,5 +1,5 @@
 // Finds all that a season's tileset lacks.
-import ./grid { Point }
+import ./grid { Point, Tally }
 import ./painted { PaintedMap }
 import ./tileset { CornerNames, Tile, Tileset }
 
@@ -42,12 +42,10 @@ pub fn wanted_ground(
   if kept.reason is :variant { :numbered(look.corners, kept.tile) } else { :any_with(look.corners) }
 }
 
-spec fn is_before(a: Point, b: Point) -> Bool { a.y < b.y or (a.y == b.y and a.x < b.x) }
-
 // This also means that no cell is there twice.
 spec fn is_in_reading_order(cells: [Point]) -> Bool {
   every j in 0..cells.size {
-    every i in 0..j { is_before(cells[i], cells[j]) }
+    every i in 0..j { cells[i].is_before(cells[j]) }
   }
 }
 
@@ -61,7 +59,7 @@ spec fn are_gaps_before(
   is_in_reading_order(cells) and every cell: Point {
     cells.has(cell)
       == (painted.has(cell)
-        and is_before(cell, next)
+        and cell.is_before(next)
         and painted.tile_at(tiles, cell, plain) is none)
   }
 }
@@ -86,9 +84,6 @@ fn gaps(tiles: Tileset, painted: PaintedMap, plain: Bool) -> List<Point> {
 
   cells
 }
-
-// How many of a map's cells lack some tile, and the first of them in reading order.
-pub data Tally { cells: Int, first: Point }
 
 // Why a map can't be drawn. A cell that lacks two tiles is in both tallies, but once in `cells`.
 pub data Shortfall { cells: Size, tallies: Map<MissingTile, Tally> }

@@ -1,6 +1,6 @@
 // Describes a converted map for the person who has to tidy it up.
 import printf
-import ./grid { Point }
+import ./grid { Point, Tally }
 import ./missing { MissingList, MissingTile, Shortfall, WantedGround, wanted_ground }
 import ./painted { Override, PaintedMap, Reason }
 import ./tileset { CornerNames, Corners, Tile, Tileset }
@@ -64,9 +64,14 @@ pub fn missing_tile(tiles: Tileset, painted: PaintedMap, cell: Point, plain: Boo
   "cell {cell} needs a tile for \"{tile_name(:ground(wanted))}\""
 }
 
-pub fn saved_as(name: Str, plain_cells: Int) -> Text {
-  plain = if plain_cells > 0 { ", {plain_cells.with_commas()} drawn plain" } else { "" }
-  "saved as {printf.replace_control_chars(name)}{plain}"
+pub fn saved_as(name: Str, plain_cells: Int, unchecked: Tally?) -> Text {
+  var text = "saved as {printf.replace_control_chars(name)}"
+  if plain_cells > 0 { text.add(", {plain_cells.with_commas()} drawn plain") }
+  if unchecked is some(tally) {
+    text.add(", {tally.cells.with_commas()} unchecked, first at {tally.first}")
+  }
+
+  text
 }
 
 pub fn not_drawn(shortfall: Shortfall) -> Text {

@@ -17,5 +17,6 @@ test "large counts in a reskin's report have commas too" {
   expect not_drawn(shortfall) == "1,200 cells can't be drawn"
   expect missing_tiles(list)
     == "ground grass grass grass grass: 1,200 cells in 1 map, first at (1000, 0) in a\u{fffd}b\n"
-  expect saved_as("a\nb", 1200) == "saved as a\u{fffd}b, 1,200 drawn plain"
+  expect saved_as("a\nb", 1200, Tally { cells: 3400, first: Point { x: 1000, y: 0 } })
+    == "saved as a\u{fffd}b, 1,200 drawn plain, 3,400 unchecked, first at (1000, 0)"
 }
