@@ -490,14 +490,6 @@ test "reskin only replaces a different CSV map, and only by force" with scenario
   })
 }
 
-test "a map whose corners use a terrain that the season lacks is only an error" with scenarios {
-  with_levels(() => {
-    write_file("dry", season("grass", []))
-    expect run_command("reskin {shore} -t dry -o out")
-      == not_saved("{shore}: the tileset has no \"water\" terrain")
-  })
-}
-
 test "nothing is reskinned if two maps would have one name" with scenarios {
   with_levels(() => {
     expect run_command("reskin {shore} {meadow} old/Meadow {in_winter} --force")
@@ -818,6 +810,34 @@ test "the first unchecked cell goes by reading order, and not by the file's" wit
     write_file(meadow_output, meadow_without_grounds.replace(`3, "y": 0`, `0, "y": 2`))
     expect run_command("reskin {meadow_output} -t summer -o out").stdout
       == "{meadow_output}: saved as meadow.summer.csv, 2 unchecked, first at (1, 1)\n"
+  })
+}
+
+test "the list is whole even if the season lacks a terrain" with scenarios {
+  with_unknown_tiles(() => {
+    stdout = """
+      {shore}: 8 cells can't be drawn
+
+      ground grass grass water water: 3 cells in 1 map, first at (0, 1) in {shore}
+      ground water water water water: 3 cells in 1 map, first at (0, 2) in {shore}
+      decoration house on 300: 1 cell in 1 map, first at (2, 0) in {shore}
+      ground grass grass grass grass numbered 42: 1 cell in 1 map, first at (1, 0) in {shore}
+
+      """
+
+    expect run_command("reskin {shore} --tiles dry.tiles --out out")
+      == CommandResult { ..failure("1 map wasn't saved"), stdout }
+    expect run_command("redraw {shore} --tiles dry.tiles --plain")
+      == failure("{shore}: cell (2, 0) needs a tile for \"decoration house on 300\"")
+  })
+}
+
+test "a map can be drawn without a terrain that no cell shows" with scenarios {
+  with_unknown_tiles(() => {
+    write_file("old.terrain.json", older_with_house.replace("[[0, ", "[[1, "))
+    write_file("hut", season("grass", [(100, "grass"), (115, "grass")]) + "160 decoration house")
+    expect run_command("redraw old.terrain.json -t hut")
+      == CommandResult { stdout: "160,100,115\n" }
   })
 }
 
