@@ -911,3 +911,34 @@ test "reskin prints and saves what the model does" (recipe: Recipe, seed: u64, p
     expect ran.exit_code == if lines.is_empty() { 0 } else { 1 }
   })
 }
+
+// What each command says of two converted maps, and what `reskin` saves for them.
+fn answers(season: World, options: Str, out: Str) -> (List<CommandResult>, List<Text?>) {
+  write_file("winter", season.tileset_text())
+  commands: List<Text> = [
+    "reskin new/a.terrain.json new/b.terrain.json -t winter -o {out}{options}",
+    "redraw new/b.terrain.json -t winter{options}",
+    "show new/b.terrain.json -t winter",
+  ]
+
+  results = commands.map(command => run_command(command))
+  (results, ["a", "b"].map(name => read_file("{out}/{name}.winter.csv")))
+}
+
+test "it makes no difference whether a season lists a terrain that it has no tiles for" (
+  recipe: Recipe,
+  seed: u64,
+  plain: Bool,
+) with scenarios {
+  set_time_limit(120s)
+  summer = recipe.world()
+  winter = summer.next_season(seed).with_fewer_terrains(seed)
+  options = if plain { " --plain" } else { "" }
+  with_tool(() => {
+    write_file("summer", summer.tileset_text())
+    _ = convert_rows("a", World { ..summer, rows: summer.rows[..1] }, is_older: true)
+    _ = convert_rows("b", summer, is_older: false)
+    expect answers(winter, options, "short")
+      == answers(World { ..winter, terrains: summer.terrains }, options, "whole")
+  })
+}

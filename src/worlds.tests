@@ -161,6 +161,18 @@ pub fn World.next_season(self, seed: u64) -> World {
   season
 }
 
+// The same world with only the first few of its terrains, and the tiles that show no others.
+pub fn World.with_fewer_terrains(self, seed: u64) -> World {
+  var rng = random.new(seed)
+  terrains = @terrains[..=rng.below(max(@terrains.size - 1, 1))]
+  grounds = @grounds.filter(ground => ground.corners.all(name => terrains.has(name)))
+  ornaments = @ornaments.filter(ornament => {
+    ornament.ground is none or grounds.any(ground => ground.tile == ornament.ground)
+  })
+
+  World { ..self, terrains, grounds, ornaments }
+}
+
 // The same world with a second look for most of its ground, and some of the decorations on that.
 pub fn World.with_style(self, label: Str, seed: u64) -> World {
   var rng = random.new(seed), styled = copy self
