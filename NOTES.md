@@ -21,7 +21,7 @@
    unless its map was converted before those corners were saved. Nor, without `--plain`, does it
    lose its label.
 10. The list of missing tiles is whole: each cell that can't be drawn is counted under every tile
-    that it lacks, and no other cell is counted.
+    that it lacks, and no other cell is counted. That holds even if the season lacks a terrain.
 11. `reskin` only replaces a different file if I ask it to, and only if that reads as a CSV map.
 12. `--style` never changes a cell's corners or its decoration, nor which cells can be drawn.
 13. Every saved level with an unchecked cell is reported with its exact count.
@@ -58,8 +58,8 @@
   decoration on that tile, the cell can't be drawn.
 - With `--plain`, an override whose corners no tile has is listed as `ground A B C D`, without its
   label or number, since any tile with those corners would do.
-- A map is only refused for a terrain that the season lacks if its own grid of corners uses it. If
-  only an override does, that override's tile is listed as missing, like any other.
+- A tileset is refused if one of its own tiles has a terrain that isn't on its `terrains` line, even
+  if the map has that terrain.
 - A decoration that used to fill its cell, and that the season lacks, is listed once for each ground
   that it's on, such as `decoration house on 100`. One tile that fills its cell clears them all.
 - `--style` goes by the corners of the tile that a cell would have had. For an outvoted override,

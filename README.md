@@ -44,8 +44,9 @@ line. `show` and `redraw` stop quietly with 141 if their reader goes away, as wi
 
 ## Reskinning
 
-Terrains and decorations are matched by name. An `outvoted` or `variant` override is drawn with one
-of the season's tiles that has its original corners, and any decoration goes on that tile:
+Terrains and decorations are matched by name. `reskin`, `redraw` and `show` treat a terrain that the
+season lacks as if it were listed, with no tiles. An `outvoted` or `variant` override is drawn with
+one of the season's tiles that has its original corners, and any decoration goes on that tile:
 
 - If it had a label, it takes the one with that label.
 - If not, it takes the one with its old number, labelled or not. Failing that, an outvoted override
@@ -74,9 +75,9 @@ described since.
     ground grass grass water water: 3 cells in 1 map, first at (0, 1) in maps/shore.terrain.json
 
 A file is named for its map, less any ending `.terrain.json`, and its tileset, less the last
-extension. Nothing is saved for a map that can't be drawn. One that can't be read or saved, or whose
-corners use a terrain that the season lacks, is only reported on standard error. Like `convert`,
-`reskin` refuses clashing names, carries on past a bad map, and exits with 1 unless all were saved.
+extension. Nothing is saved for a map that can't be drawn. One that can't be read or saved is only
+reported on standard error. Like `convert`, `reskin` refuses clashing names, carries on past a bad
+map, and exits with 1 unless all were saved.
 
 A different file is only replaced with `--force`, and only if it reads as a CSV map. **An old,
 hand-tiled map of that name would count, so `--force` would overwrite it.** Keep your old maps out

@@ -169,8 +169,8 @@ fn convert_files(maps: [cli.File], options: ConvertOptions) {
 }
 
 fn show_file(map: cli.File, options: ReadOptions) {
-  tiles = load(options.tiles, tileset_file.parse)
-  painted = load(map, text => painted_file.parse(tiles, text))
+  var tiles = load(options.tiles, tileset_file.parse)
+  painted = load(map, text => painted_file.parse(edit tiles, text))
   io.with_stdout(add => add(report.overview(tiles, painted)))
 }
 
@@ -199,8 +199,8 @@ fn redraw_file(map: cli.File, options: RedrawOptions) {
       and io.printed() == placed_file.write(placed).bytes
   }
 
-  tiles = load_season(options.tiles, options.style)
-  painted = load(map, text => painted_file.parse(tiles, text))
+  var tiles = load_season(options.tiles, options.style)
+  painted = load(map, text => painted_file.parse(edit tiles, text))
   placed = painted.redraw(tiles, options.plain, options.style) catch NoTile(gap) {
     message = report.missing_tile(tiles, painted, gap.cell, options.plain)
     fail Mistake { message }.in_file(map.text())
@@ -210,17 +210,17 @@ fn redraw_file(map: cli.File, options: RedrawOptions) {
 }
 
 // Returns what became of the map, or fails with a Shortfall if it can't be drawn.
-fn reskin_file(tiles: Tileset, map: cli.File, options: ReskinOptions) -> Text {
+fn reskin_file(edit tiles: Tileset, map: cli.File, options: ReskinOptions) -> Text {
   // What's saved is the drawing of the map that was read, and success means that it was saved.
   claim before saving.save_map(_, _, contents, _, _) {
     last io.read_text(path, _) returned text
       and identical(path, map.path())
       and last painted_file.parse(read_with, parsed) returned painted
-      and identical(read_with, tiles)
+      and read_with.extends(old tiles)
       and parsed == text
       and last PaintedMap.redraw(drawn, used, plain, style) returned placed
       and identical(drawn, painted)
-      and identical(used, tiles)
+      and identical(used, read_with)
       and plain == options.plain
       and style == options.style
       and contents == placed_file.plain_csv(placed.rows)
@@ -228,7 +228,7 @@ fn reskin_file(tiles: Tileset, map: cli.File, options: ReskinOptions) -> Text {
 
   claim if succeeds { saving.save_map returned _ }
 
-  painted = load(map, text => painted_file.parse(tiles, text))
+  painted = load(map, text => painted_file.parse(edit tiles, text))
   placed = painted.redraw(tiles, options.plain, options.style) catch NoTile(_) {
     fail missing.survey(tiles, painted, options.plain)
   }
@@ -249,10 +249,10 @@ fn reskin_files(maps: [cli.File], options: ReskinOptions) {
   claim never uses Stdout except [io.write_stdout]
 
   check_names_differ(maps, map => reskin_name(map, options))
-  tiles = load_season(options.tiles, options.style)
+  var tiles = load_season(options.tiles, options.style)
   var failures = 0, lost_output: io.Error? = none, list = MissingList()
   for map in maps {
-    outcome = reskin_file(tiles, map, options) catch failure {
+    outcome = reskin_file(edit tiles, map, options) catch failure {
       failures += 1
       match failure {
         Shortfall(shortfall) => {

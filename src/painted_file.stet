@@ -119,7 +119,7 @@ pub fn is_converted_map(contents: [u8]) -> Bool {
   heading.format == format_name
 }
 
-// The tileset only needs the terrains that the map uses, and may list them in any order.
+// The tileset has to list the map's terrains, but may do so in any order.
 fn SavedMap.terrain_row(self, tiles: Tileset, row: [Int]) -> List<Terrain> {
   claim if @terrains == tiles.terrains and every index in row { 0 <= index < @terrains.size } {
     succeeds and result.size == row.size and every x, index in row { result[x] == index }
@@ -127,7 +127,7 @@ fn SavedMap.terrain_row(self, tiles: Tileset, row: [Int]) -> List<Terrain> {
 
   row.map(index => {
     name = @terrains.get(index) else fail Mistake { message: "there's no terrain number {index}" }
-    tiles.terrain_named(name) else fail Mistake { message: "the tileset has no \"{name}\" terrain" }
+    tiles.terrain_named(name) else panic("`parse` added the map's terrains")
   })
 }
 
@@ -228,10 +228,12 @@ fn SavedMap.restore(self, tiles: Tileset) -> PaintedMap {
   painted
 }
 
-pub fn parse(tiles: Tileset, text: Str) -> PaintedMap {
+// Adds any of the map's terrains that the tileset lacks, so that their tiles are just missing.
+pub fn parse(edit tiles: Tileset, text: Str) -> PaintedMap {
+  claim tiles.extends(old tiles)
   claim every original: PaintedMap {
-    if holds(text, tiles, original) and promises.is_well_formed(tiles, original) {
-      succeeds and result == original
+    if holds(text, old tiles, original) and promises.is_well_formed(old tiles, original) {
+      succeeds and result == original and identical(tiles, old tiles)
     }
   }
 
@@ -244,5 +246,6 @@ pub fn parse(tiles: Tileset, text: Str) -> PaintedMap {
     fail Mistake { message: "can't be read as a converted map: {e}" }
   }
 
+  tiles.add_terrains(saved.terrains)
   saved.restore(tiles)
 }

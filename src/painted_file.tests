@@ -47,30 +47,39 @@ test "other files aren't taken for converted maps" {
 }
 
 test "a converted map reads back as it was written" (sample: SmallMap) {
-  tiles = summer()
+  var tiles = summer()
   painted = convert(tiles, sample.placed())
-  expect parse(tiles, write(tiles, painted)) == painted
+  text = write(tiles, painted)
+  expect parse(edit tiles, text) == painted
 }
 
 test "names with quotes and accents read back" {
-  tiles = tileset_file.parse("terrains \"pré\\\n1 decoration a\"b")
+  var tiles = tileset_file.parse("terrains \"pré\\\n1 decoration a\"b")
   painted = convert(tiles, map_of("1"))
-  expect parse(tiles, write(tiles, painted)) == painted
+  text = write(tiles, painted)
+  expect parse(edit tiles, text) == painted
 }
 
 test "another tileset finds the terrains by name" {
-  painted = parse(tileset_file.parse("terrains water grass"), sample_text)
-  expect painted.terrain.rows == [[1, 1, 0], [1, 1, 1]]
+  var tiles = tileset_file.parse("terrains water grass")
+  expect parse(edit tiles, sample_text).terrain.rows == [[1, 1, 0], [1, 1, 1]]
+}
+
+test "a terrain that the tileset lacks is added to it, once" {
+  var tiles = summer()
+  painted = parse(edit tiles, sample_text.replace(`"water","cliff"`, `"lava","lava"`))
+  expect tiles.terrains == ["grass", "water", "cliff", "lava"]
+  expect painted.terrain.rows == [[0, 0, 3], [0, 0, 0]]
 }
 
 fn complaint(part: Str, replacement: Str) -> Text? {
-  _ = parse(summer(), sample_text.replace(part, replacement)) catch e { return e.message }
+  var tiles = summer()
+  _ = parse(edit tiles, sample_text.replace(part, replacement)) catch e { return e.message }
   none
 }
 
 test "a damaged map is refused" {
   expect complaint("map/1", "map/2") == "the format isn't terrain-map/1"
-  expect complaint("water", "lava") == `the tileset has no "lava" terrain`
   expect complaint("[0,0,1]", "[0,0,-1]") == "there's no terrain number -1"
   expect complaint("[0,0,1],", each("", "[0,0],"))
     == "the corners must form a rectangle of at least 2 by 2"
@@ -87,5 +96,7 @@ test "a damaged map is refused" {
 test "no changed byte makes reading or redrawing panic" (position: u16, new_byte: u8) {
   var damaged = copy sample_text.bytes
   damaged[Int(position) % damaged.size] = new_byte
-  _ = parse(summer(), damaged.utf8_lossy()).redraw(summer()) catch _ { return }
+  var tiles = summer()
+  painted = parse(edit tiles, damaged.utf8_lossy()) catch _ { return }
+  _ = painted.redraw(tiles) catch _ { return }
 }

@@ -130,6 +130,29 @@ pub fn Tileset.new(take terrains: List<Text>) -> Tileset {
   Tileset { terrains }
 }
 
+// Lists those of these terrains that aren't listed yet. They have no tiles.
+pub fn Tileset.add_terrains(edit self, names: [Text]) {
+  claim every name in names { @terrains.has(name) }
+  claim @extends(old self)
+  claim if names == old @terrains { identical(self, old self) }
+
+  var listed = Set.of(@terrains)
+  for name in names {
+    if listed.has(name) { continue }
+    listed.add(name)
+    @terrains.push(name)
+  }
+}
+
+// Whether this is the same tileset, but for any terrains that were added at the end of its list.
+pub spec fn Tileset.extends(self, original: Tileset) -> Bool {
+  @terrains.size >= original.terrains.size
+    and @terrains[..original.terrains.size] == original.terrains
+    and identical(@grounds, original.grounds)
+    and identical(@labels, original.labels)
+    and identical(@decorations, original.decorations)
+}
+
 pub fn Tileset.terrain_named(self, name: Str) -> Terrain? { @terrains.find(name) }
 
 pub fn Tileset.names_of(self, corners: Corners) -> CornerNames {
