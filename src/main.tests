@@ -463,7 +463,7 @@ test "a cell that its decoration fills lacks nothing, and isn't drawn plain" wit
     expect run_command("reskin {meadow} -t bloom -o out --plain")
       == CommandResult { stdout: "{meadow}: saved as meadow.bloom.csv, 1 drawn plain\n" }
     expect run_command("reskin {meadow} -t bloom -o out --force").stdout
-      == "{meadow}: 1 cell can't be drawn\n\n"
+      == "{meadow}: 1 cell can't be drawn, and meadow.bloom.csv is left as it was\n\n"
         + "ground grass grass grass grass as worn: 1 cell in 1 map, first at (3, 0) in {meadow}\n"
     expect read_file("out/meadow.bloom.csv") == plain_meadow
   })
@@ -838,6 +838,26 @@ test "a map can be drawn without a terrain that no cell shows" with scenarios {
     write_file("hut", season("grass", [(100, "grass"), (115, "grass")]) + "160 decoration house")
     expect run_command("redraw old.terrain.json -t hut")
       == CommandResult { stdout: "160,100,115\n" }
+  })
+}
+
+test "reskin names the earlier drawing of a map that it can't draw, and leaves it" with scenarios {
+  with_unknown_tiles(() => {
+    write_file("old.terrain.json", older_with_house)
+    write_file("out/shore.winter.csv", "100,100\n")
+    stdout = """
+      {meadow}: saved as meadow.winter.csv, {two_unchecked}
+      {shore}: 1 cell can't be drawn, and shore.winter.csv is left as it was
+      old.terrain.json: saved as old.winter.csv, 1 unchecked, first at (2, 0)
+
+      ground grass grass grass grass numbered 42: 1 cell in 1 map, first at (1, 0) in {shore}
+
+      """
+
+    force = each("", " --force")
+    expect run_command("reskin {meadow} {shore} old.terrain.json -t winter.tiles -o out{force}")
+      == CommandResult { ..failure("1 map wasn't saved"), stdout }
+    expect read_file("out/shore.winter.csv") == "100,100\n"
   })
 }
 
