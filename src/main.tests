@@ -875,8 +875,21 @@ fn convert_rows(name: Str, world: World, is_older: Bool) -> EditorMap {
   saved
 }
 
-test "reskin prints and saves what the model does" (recipe: Recipe, seed: u64, plain: Bool)
-    with scenarios {
+// What --out holds for a map before the run.
+table Earlier | text: Str? {
+  nothing     | none
+  drawing     | some("1,2\n")
+  note        | some("Ask the artists first.\n")
+  blank       | some("")
+}
+
+test "reskin prints and saves what the model does" (
+  recipe: Recipe,
+  seed: u64,
+  plain: Bool,
+  force: Bool,
+  earlier: [Earlier; 3],
+) with scenarios {
   set_time_limit(120s)
   summer = recipe.world()
   var winter = summer.next_season(seed)
@@ -892,9 +905,17 @@ test "reskin prints and saves what the model does" (recipe: Recipe, seed: u64, p
         .cells_in(winter, plain, style)
     })
 
+    // A file in the way of a map that can be drawn has tests of its own.
+    for at, drawing in drawings {
+      if earlier[at].text is some(text) and drawing.any(row => row.any(cell => cell.tile is none)) {
+        write_file("out/{parts[at].0}.winter.csv", text)
+      }
+    }
+
     paths = parts.map(part => "new/{part.0}.terrain.json")
     var command = "reskin {paths.join(" ")} -t winter -o out"
     if plain { command += " --plain" }
+    if force { command += " --force" }
     if style is some(label) { command += " --style '{label}'" }
     ran = run_command(command)
     if style is some(label) and winter.grounds.all(ground => ground.label != label) {
@@ -908,8 +929,9 @@ test "reskin prints and saves what the model does" (recipe: Recipe, seed: u64, p
       cells = drawing.flat_map(row => row)
       gaps = cells.count(cell => cell.tile is none)
       if gaps > 0 {
-        expected += "{paths[at]}: {gaps.with_noun("cell")} can't be drawn\n"
-        expect read_file("out/{name}") is none
+        ending = if earlier[at] is :nothing { "" } else { ", and {name} is left as it was" }
+        expected += "{paths[at]}: {gaps.with_noun("cell")} can't be drawn{ending}\n"
+        expect read_file("out/{name}") == earlier[at].text
       } else {
         stand_ins = cells.count(cell => cell.is_plain)
         var ending = if stand_ins > 0 { ", {stand_ins} drawn plain" } else { "" }
