@@ -67,7 +67,9 @@
 - Only a label that was saved with an override holds it back from `--style`. One that the season
   gives to its tile, or to the editor's choice, doesn't.
 - A style that some ground tile has is accepted, even if it changes no cell.
-- If a map can't be drawn, a file that an earlier `reskin` saved for it is left as it is.
+- For "is left as it was", a link counts as a file, wherever it leads, and a folder doesn't. If
+  `reskin` can't look, it says why on standard error, and still lists the map's missing tiles.
+- A map that can't be read has no line in `reskin`'s report, so its earlier drawing isn't named.
 - If two maps would be saved under one name, ignoring case and how an accent is encoded, nothing is
   converted or reskinned.
 - Converting a map again succeeds without `--force` if the result is the same. An older map with

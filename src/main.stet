@@ -238,6 +238,18 @@ fn reskin_file(edit tiles: Tileset, map: cli.File, options: ReskinOptions) -> Te
   report.saved_as(name, painted.count_plain(tiles), unchecked.tally(tiles, painted))
 }
 
+// The name of the file that `--out` already has for a map, if any. It can't fail, so that the map
+// is always listed.
+fn earlier_file(map: cli.File, options: ReskinOptions) -> Text? {
+  name = reskin_name(map, options)
+  is_there = saving.has_file(options.out.path(), name) catch failure {
+    _ = attempt(() => fail failure)
+    return none
+  }
+
+  if is_there { name } else { none }
+}
+
 fn reskin_files(maps: [cli.File], options: ReskinOptions) {
   // These are the same rules as for `convert_files`.
   claim if succeeds or reskin_file called {
@@ -257,7 +269,7 @@ fn reskin_files(maps: [cli.File], options: ReskinOptions) {
       match failure {
         Shortfall(shortfall) => {
           list.add(map.text(), shortfall)
-          report.not_drawn(shortfall)
+          report.not_drawn(shortfall, earlier_file(map, options))
         }
         other => {
           _ = attempt(() => fail other)

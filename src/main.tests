@@ -141,6 +141,10 @@ fn add_lines(name: Str, lines: Str) {
   write_file(name, "{text}{lines}")
 }
 
+fn deny(path: Str) {
+  scenarios.main_host().edit_disk(disk => disk.denied.push(path))
+}
+
 const convert_meadow = "convert meadow.csv -t summer -o new"
 
 fn reused(cell: Str, tile: Int, before: Str, now: Str) -> CommandResult {
@@ -858,6 +862,21 @@ test "reskin names the earlier drawing of a map that it can't draw, and leaves i
     expect run_command("reskin {meadow} {shore} old.terrain.json -t winter.tiles -o out{force}")
       == CommandResult { ..failure("1 map wasn't saved"), stdout }
     expect read_file("out/shore.winter.csv") == "100,100\n"
+  })
+}
+
+test "a folder isn't an earlier drawing, and a failure to look is reported" with scenarios {
+  with_unknown_tiles(() => {
+    write_file("out/shore.winter.csv/notes", "")
+    stdout = "{shore}: 1 cell can't be drawn\n\n"
+      + "ground grass grass grass grass numbered 42: 1 cell in 1 map, first at (1, 0) in {shore}\n"
+
+    reskin = "reskin {shore} -t winter.tiles -o out"
+    expect run_command(reskin) == CommandResult { ..failure("1 map wasn't saved"), stdout }
+
+    deny("out/shore.winter.csv")
+    expect run_command(reskin)
+      == CommandResult { ..not_saved("out/shore.winter.csv: access is denied"), stdout }
   })
 }
 

@@ -74,8 +74,10 @@ pub fn saved_as(name: Str, plain_cells: Int, unchecked: Tally?) -> Text {
   text
 }
 
-pub fn not_drawn(shortfall: Shortfall) -> Text {
-  "{shortfall.cells.with_noun("cell")} can't be drawn"
+pub fn not_drawn(shortfall: Shortfall, earlier_file: Str?) -> Text {
+  text = "{shortfall.cells.with_noun("cell")} can't be drawn"
+  name = earlier_file else return text
+  "{text}, and {printf.replace_control_chars(name)} is left as it was"
 }
 
 // A line for each tile, with the one that most cells lack first.

@@ -14,7 +14,8 @@ test "large counts in a reskin's report have commas too" {
   shortfall = survey(bare, convert(summer(), map_of("-1,".repeat(1000) + "0,".repeat(1200))), false)
   var list = MissingList()
   list.add("a\nb", shortfall)
-  expect not_drawn(shortfall) == "1,200 cells can't be drawn"
+  expect not_drawn(shortfall, "a\nb")
+    == "1,200 cells can't be drawn, and a\u{fffd}b is left as it was"
   expect missing_tiles(list)
     == "ground grass grass grass grass: 1,200 cells in 1 map, first at (1000, 0) in a\u{fffd}b\n"
   expect saved_as("a\nb", 1200, Tally { cells: 3400, first: Point { x: 1000, y: 0 } })

@@ -27,6 +27,11 @@ expect reskin_name("maps/lake.terrain.json", "seasons/winter.tiles") == "lake.wi
 expect reskin_name("lake.json", "winter.2.tiles") == "lake.json.winter.2.csv"
 expect reskin_name("a.terrain.json.terrain.json", "../v1.0/winter") == "a.terrain.json.winter.csv"
 
+// A link counts as a file, wherever it leads.
+pub fn has_file(folder: Path, name: Str) -> Bool {
+  io.stat_no_follow("{folder}/{name}") is some(found) and found.kind is not :folder
+}
+
 // What's being saved. A save only ever replaces a file of its own kind.
 pub table Kind | noun: Str {
   converted    | "converted map"
