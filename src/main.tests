@@ -212,8 +212,10 @@ test "a season that lacks an override's terrain can show the map, but not draw i
   with_seasons(() => {
     expect run_command(convert_meadow).exit_code == 0
     write_file("dry", season("grass cliff", [(0, "grass"), (15, "cliff"), (40, "grass")]))
-    expect run_command("show {meadow_output} -t dry")
-      == CommandResult { stdout: run_command("show {meadow_output} -t summer").stdout }
+    stdout = run_command("show {meadow_output} -t summer").stdout
+      .replace("tile 15", "ground water water water water (missing)")
+
+    expect run_command("show {meadow_output} -t dry") == CommandResult { stdout }
     expect run_command("redraw {meadow_output} -t dry") == water_became_cliff()
   })
 }
@@ -238,7 +240,8 @@ test "an older converted map draws as it did, until it's converted again" with s
     expect run_command("{convert_meadow} --force").exit_code == 0
     expect run_command("redraw {meadow_output} -t winter")
       == CommandResult { stdout: meadow_in_winter }
-    expect run_command("show {meadow_output} -t winter") == CommandResult { stdout: shown.stdout }
+    expect run_command("show {meadow_output} -t winter")
+      == CommandResult { stdout: shown.stdout.replace("tile 15", "tile 35") }
   })
 }
 
@@ -877,6 +880,50 @@ test "a folder isn't an earlier drawing, and a failure to look is reported" with
     deny("out/shore.winter.csv")
     expect run_command(reskin)
       == CommandResult { ..not_saved("out/shore.winter.csv: access is denied"), stdout }
+  })
+}
+
+const legend = ". plain  + edge  * decoration  X outvoted  v variant  _ empty  ? undescribed"
+
+test "show gives each override's tile in the tileset that was named" with scenarios {
+  with_unknown_tiles(() => {
+    stdout = """
+      3 by 2, 0 decorations, 4 overrides (1 variant, 1 empty, 2 undescribed)
+
+      . v ?
+      _ ? .
+
+      {legend}
+
+      (1, 0) variant: keeps tile 140, where the editor would choose 100
+      (2, 0) undescribed: keeps tile 115, where the editor would choose 100
+      (0, 1) empty: keeps tile -1, where the editor would choose 100
+      (1, 1) undescribed: keeps tile 2147483648, where the editor would choose 100
+
+      """
+
+    expect run_command("show {meadow} --tiles winter.tiles") == CommandResult { stdout }
+  })
+}
+
+test "show names an override's missing tile as the list does" with scenarios {
+  with_unknown_tiles(() => {
+    missing = "ground grass grass grass grass numbered 42 (missing)"
+    stdout = """
+      3 by 3, 1 decoration, 2 overrides (2 variant)
+
+      v v *
+      + + +
+      . . .
+
+      {legend}
+
+      (0, 0) variant: keeps tile 340, where the editor would choose 300
+      (1, 0) variant: keeps {missing}, where the editor would choose 300
+
+      """
+
+    expect run_command("show {shore} --tiles dry.tiles") == CommandResult { stdout }
   })
 }
 
