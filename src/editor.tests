@@ -142,6 +142,23 @@ pub fn EditorMap.reskin(self, season: World, plain: Bool, style: Str?) -> List<L
   @cells_in(season, plain, style).map(row => row.map(cell => cell.tile))
 }
 
+// The lines in which `show` explains the overrides.
+pub fn EditorMap.override_lines(self, season: World) -> List<Text> {
+  @overrides.map(kept => {
+    ground = match @ground_in(season, kept.x, kept.y, false) {
+      :own(tile) | :plain(tile) => "tile {tile}"
+      :missing(name) => "{name} (missing)"
+    }
+
+    corners = @corners_of(kept.x, kept.y)
+    choice = season.first_fitting(corners).map(tile => "would choose {tile}")
+      else "has no tile for {corners.join(" ")}"
+
+    line = "({kept.x}, {kept.y}) {kept.reason}: keeps {ground}, where the editor {choice}"
+    line.replace("\u{1}", "\u{fffd}")
+  })
+}
+
 // The lines of the list of missing tiles, for these maps' names and cells.
 pub fn missing_lines(maps: [(Text, List<Drawn>)]) -> List<Text> {
   names = Set.of(maps.flat_map(map => map.1.flat_map(cell => cell.lacks))).keys()

@@ -1050,3 +1050,21 @@ test "it makes no difference whether a season lists a terrain that it has no til
       == answers(World { ..winter, terrains: summer.terrains }, options, "whole")
   })
 }
+
+test "show explains each override as the model does" (recipe: Recipe, seed: u64, is_older: Bool)
+    with scenarios {
+  set_time_limit(120s)
+  summer = recipe.world()
+  with_tool(() => {
+    write_file("summer", summer.tileset_text())
+    saved = convert_rows("a", summer, is_older)
+    winter = summer.next_season(seed)
+    for tiles in [summer, winter, winter.with_fewer_terrains(seed)] {
+      write_file("tiles", tiles.tileset_text())
+      ran = run_command("show new/a.terrain.json -t tiles")
+      expect ran.exit_code == 0
+      lines = ran.stdout.lines().filter(line => line.starts_with("("))
+      expect lines.map(line => copy line) == saved.override_lines(tiles)
+    }
+  })
+}
