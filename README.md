@@ -33,7 +33,10 @@ Build it with `stet build -o tmp/terrain`, and then:
 - `convert` takes any number of maps, and carries on past a bad one, or if its report can't be
   printed. It only replaces a different converted map with `--force`, and never replaces any other
   kind of file.
-- `show` marks the overrides. A cell is (column, row), from (0, 0) at the top left.
+- `show` marks the overrides. A cell is (column, row), from (0, 0) at the top left. It gives the
+  tile that each override stands for in the tileset that you name, without `--plain` or a style, and
+  under any decoration. If there's none, it names the tile as `reskin`'s list does, and adds
+  "(missing)".
 - `redraw` prints the tiles as CSV, with the map's own tileset or another season's. If a cell can't
   be drawn, it prints nothing and names the first such cell.
 - `reskin` saves what `redraw` would print for any number of maps, and lists every missing tile.

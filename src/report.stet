@@ -109,12 +109,17 @@ fn mark_at(painted: PaintedMap, cell: Point) -> Str {
 }
 
 fn describe_override(tiles: Tileset, painted: PaintedMap, cell: Point, kept: Override) -> Text {
+  ground = match painted.follow(tiles, kept) {
+    some(tile) => "tile {tile}"
+    none => "{tile_name(:ground(wanted_ground(tiles, painted, cell, plain: false)))} (missing)"
+  }
+
   instead = match painted.automatic_ground(tiles, cell) {
     some(tile) => "would choose {tile}"
     none => "has no tile for {corner_names(tiles, painted.corners_at(cell))}"
   }
 
-  "{cell} {kept.reason.name}: keeps tile {kept.tile}, where the editor {instead}"
+  "{cell} {kept.reason.name}: keeps {ground}, where the editor {instead}"
 }
 
 // A picture of the map with its overrides marked, and then a line for each of them.
