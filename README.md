@@ -42,6 +42,11 @@ Build it with `stet build -o tmp/terrain`, and then:
 - `reskin` saves what `redraw` would print for any number of maps, and lists every missing tile.
   Both take `--style LABEL`, to draw with the season's tiles that have that label.
 
+**`convert` and `reskin` can't read a map or a tileset through a link that's in the `--out` folder and
+leads out of it,** whether the link is to the file or to a folder. They refuse it with "access is
+denied". Name the file by its real path, or use another `--out` folder. Following such a link would
+take the right to read any file, and the program may only read those that you name, and `--out`.
+
 The exit code is 0 for success, 1 for a problem with a file or the output, and 2 for a wrong command
 line. `show` and `redraw` stop quietly with 141 if their reader goes away, as with `| head`.
 

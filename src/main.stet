@@ -73,8 +73,20 @@ ReskinOptions is cli.Cli {
   tiles as "-t --tiles FILE", out as "-o --out DIR", style as "--style LABEL"
 }
 
-fn load<T: Owned>(file: cli.File, parse: fn(Str) -> T fails Mistake) -> T {
-  text = io.read_text(file.path())
+// The limits follow no link out of the `--out` folder, even to look at what it leads to. That tells
+// such a link from a file that's only unreadable, though not from one in an unreadable folder.
+fn is_out_of_reach(file: cli.File) -> Bool {
+  _ = io.stat(file.path()) catch e { return e.reason is :denied }
+  false
+}
+
+fn load<T: Owned>(file: cli.File, parse: fn(Str) -> T fails Mistake, has_out: Bool) -> T {
+  text = io.read_text(file.path()) catch e {
+    if not (has_out and e.reason is :denied and is_out_of_reach(file)) { fail e }
+    advice = "If a link in the --out folder leads to it, name the file by its real path"
+    fail Mistake { message: "{e.unquoted()}. {advice}" }
+  }
+
   parse(text) catch mistake { fail mistake.in_file(file.text()) }
 }
 
@@ -128,7 +140,7 @@ fn convert_file(tiles: Tileset, map: cli.File, options: ConvertOptions) -> Text 
 
   claim if succeeds { saving.save_map returned _ }
 
-  painted = convert(tiles, load(map, placed_file.parse))
+  painted = convert(tiles, load(map, placed_file.parse, has_out: true))
   contents = painted_file.write(tiles, painted)
   saving.save_map(options.out.path(), output_name(map), contents, :converted, options.force)
   report.summary(painted)
@@ -148,7 +160,7 @@ fn convert_files(maps: [cli.File], options: ConvertOptions) {
   claim never uses Stdout except [io.write_stdout]
 
   check_names_differ(maps, output_name)
-  tiles = load(options.tiles, tileset_file.parse)
+  tiles = load(options.tiles, tileset_file.parse, has_out: true)
   var failures = 0, lost_output: io.Error? = none
   for map in maps {
     summary = convert_file(tiles, map, options) catch failure {
@@ -169,14 +181,14 @@ fn convert_files(maps: [cli.File], options: ConvertOptions) {
 }
 
 fn show_file(map: cli.File, options: ReadOptions) {
-  var tiles = load(options.tiles, tileset_file.parse)
-  painted = load(map, text => painted_file.parse(edit tiles, text))
+  var tiles = load(options.tiles, tileset_file.parse, has_out: false)
+  painted = load(map, text => painted_file.parse(edit tiles, text), has_out: false)
   io.with_stdout(add => add(report.overview(tiles, painted)))
 }
 
 // Refuses a tileset that lacks the style that was asked for.
-fn load_season(file: cli.File, style: Str?) -> Tileset {
-  tiles = load(file, tileset_file.parse)
+fn load_season(file: cli.File, style: Str?, has_out: Bool) -> Tileset {
+  tiles = load(file, tileset_file.parse, has_out)
   if style is some(label) and not tiles.labels.any((_, own) => own == label) {
     fail Mistake { message: "no ground tile has the label \"{label}\"" }.in_file(file.text())
   }
@@ -199,8 +211,8 @@ fn redraw_file(map: cli.File, options: RedrawOptions) {
       and io.printed() == placed_file.write(placed).bytes
   }
 
-  var tiles = load_season(options.tiles, options.style)
-  painted = load(map, text => painted_file.parse(edit tiles, text))
+  var tiles = load_season(options.tiles, options.style, has_out: false)
+  painted = load(map, text => painted_file.parse(edit tiles, text), has_out: false)
   placed = painted.redraw(tiles, options.plain, options.style) catch NoTile(gap) {
     message = report.missing_tile(tiles, painted, gap.cell, options.plain)
     fail Mistake { message }.in_file(map.text())
@@ -228,7 +240,7 @@ fn reskin_file(edit tiles: Tileset, map: cli.File, options: ReskinOptions) -> Te
 
   claim if succeeds { saving.save_map returned _ }
 
-  painted = load(map, text => painted_file.parse(edit tiles, text))
+  painted = load(map, text => painted_file.parse(edit tiles, text), has_out: true)
   placed = painted.redraw(tiles, options.plain, options.style) catch NoTile(_) {
     fail missing.survey(tiles, painted, options.plain)
   }
@@ -261,7 +273,7 @@ fn reskin_files(maps: [cli.File], options: ReskinOptions) {
   claim never uses Stdout except [io.write_stdout]
 
   check_names_differ(maps, map => reskin_name(map, options))
-  var tiles = load_season(options.tiles, options.style)
+  var tiles = load_season(options.tiles, options.style, has_out: true)
   var failures = 0, lost_output: io.Error? = none, list = MissingList()
   for map in maps {
     outcome = reskin_file(edit tiles, map, options) catch failure {

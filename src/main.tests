@@ -3,6 +3,7 @@ import server/scenarios {
   CommandResult, check_all_or_nothing, check_concurrent, read_file, run_command, start_command,
   write_file,
 }
+import file_details
 import json
 import ./editor { Drawn, EditorMap, missing_lines }
 import ./samples { lake_text, summer_text }
@@ -924,6 +925,17 @@ test "show names an override's missing tile as the list does" with scenarios {
       """
 
     expect run_command("show {shore} --tiles dry.tiles") == CommandResult { stdout }
+  })
+}
+
+test "there's no advice about links where none can be the cause" with scenarios {
+  with_tool(() => {
+    file_details.chmod("summer", 0)
+    expect run_command(convert_lake) == failure("summer: access is denied")
+
+    deny("summer")
+    command = each("show", "redraw")
+    expect run_command("{command} {lake_output} -t summer") == failure("summer: access is denied")
   })
 }
 
