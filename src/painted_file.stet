@@ -119,19 +119,29 @@ pub fn is_converted_map(contents: [u8]) -> Bool {
   heading.format == format_name
 }
 
-// The tileset has to list the map's terrains, but may do so in any order.
+// The tileset may list the map's terrains in any order.
 fn SavedMap.terrain_row(self, tiles: Tileset, row: [Int]) -> List<Terrain> {
-  claim if @terrains == tiles.terrains and every index in row { 0 <= index < @terrains.size } {
-    succeeds and result.size == row.size and every x, index in row { result[x] == index }
+  proved require tiles.has_terrains(@terrains)
+  claim if every index in row { 0 <= index < @terrains.size } {
+    succeeds and result.size == row.size
+  }
+
+  claim if succeeds and @terrains == tiles.terrains {
+    every x, index in row { result[x] == index }
   }
 
   row.map(index => {
     name = @terrains.get(index) else fail Mistake { message: "there's no terrain number {index}" }
-    tiles.terrain_named(name) else panic("`parse` added the map's terrains")
+    tiles.terrain_named(name) else panic("the tileset has the map's terrains")
   })
 }
 
 fn SavedMap.terrain(self, tiles: Tileset) -> Grid<Terrain> {
+  proved require tiles.has_terrains(@terrains)
+  claim if @has_valid_corners() {
+    succeeds and result.height == @corners.size and result.width == @corners[0].size
+  }
+
   claim if @terrains == tiles.terrains and @has_valid_corners() {
     succeeds and @has_terrain(result)
   }
@@ -161,6 +171,11 @@ pub spec fn has_same_overrides(restored: PaintedMap, original: PaintedMap) -> Bo
 }
 
 fn SavedMap.restore(self, tiles: Tileset) -> PaintedMap {
+  proved require tiles.has_terrains(@terrains)
+  claim every own: Tileset, original: PaintedMap {
+    if @describes(own, original) and promises.is_well_formed(own, original) { succeeds }
+  }
+
   claim every original: PaintedMap {
     if @describes(tiles, original) and promises.is_well_formed(tiles, original) {
       succeeds and result == original
@@ -175,19 +190,17 @@ fn SavedMap.restore(self, tiles: Tileset) -> PaintedMap {
     }
   }
 
-  prove every original: PaintedMap {
-    if @describes(tiles, original) and promises.is_well_formed(tiles, original) {
-      @has_valid_corners()
-    }
+  prove every own: Tileset, original: PaintedMap {
+    if @describes(own, original) and promises.is_well_formed(own, original) { @has_valid_corners() }
   } by {
-    saved_corners_are_valid(self, tiles, original)
+    saved_corners_are_valid(self, own, original)
   }
 
   if @format != format_name { fail Mistake { message: "the format isn't {format_name}" } }
   var painted = PaintedMap { terrain: @terrain(tiles) }
   for i, decoration in @decorations {
     invariant every original: PaintedMap {
-      if @describes(tiles, original) {
+      if @has_decorations(original.decorations) {
         painted.decorations.entry_list() == original.decorations.entry_list()[..i]
       }
     }
@@ -235,6 +248,11 @@ pub fn parse(edit tiles: Tileset, text: Str) -> PaintedMap {
     if holds(text, old tiles, original) and promises.is_well_formed(old tiles, original) {
       succeeds and result == original and identical(tiles, old tiles)
     }
+  }
+
+  // No season's tileset refuses a saved map, whatever terrains it lacks.
+  claim every own: Tileset, original: PaintedMap {
+    if holds(text, own, original) and promises.is_well_formed(own, original) { succeeds }
   }
 
   // Any season's tileset reads the overrides as they were saved.

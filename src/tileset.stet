@@ -132,7 +132,7 @@ pub fn Tileset.new(take terrains: List<Text>) -> Tileset {
 
 // Lists those of these terrains that aren't listed yet. They have no tiles.
 pub fn Tileset.add_terrains(edit self, names: [Text]) {
-  claim every name in names { @terrains.has(name) }
+  claim @has_terrains(names)
   claim @extends(old self)
   claim if names == old @terrains { identical(self, old self) }
 
@@ -142,6 +142,10 @@ pub fn Tileset.add_terrains(edit self, names: [Text]) {
     listed.add(name)
     @terrains.push(name)
   }
+}
+
+pub spec fn Tileset.has_terrains(self, names: [Text]) -> Bool {
+  every name in names { @terrains.has(name) }
 }
 
 // Whether this is the same tileset, but for any terrains that were added at the end of its list.
