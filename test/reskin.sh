@@ -55,3 +55,25 @@ END
 "$PROGRAM" reskin maps/* -t holiday.tiles -o out --plain --style snowy > styled
 sed 's/winter/holiday/' report | cmp - styled
 sed 's/10/20/g' out/big.winter.csv | cmp - out/big.holiday.csv
+
+# This season has none of the maps' terrains, and an earlier run left a file under its name.
+echo 'terrains sand' > desert.tiles
+echo 0 > out/big.desert.csv
+status=0
+"$PROGRAM" reskin "$big" -t desert.tiles -o out --plain --force > report || status=$?
+test "$status" -eq 1
+cat > expected <<END
+$big: 1,000,000 cells can't be drawn, and big.desert.csv is left as it was
+
+$grass: 1,000,000 cells in 1 map, first at (0, 0) in $big
+decoration rock on $grass: 250,000 cells in 1 map, first at (3, 0) in $big
+END
+cmp report expected
+test "$(cat out/big.desert.csv)" = 0
+test "$("$PROGRAM" show "$big" -t desert.tiles | grep -c ' (missing), ')" -eq 750000
+
+# Winter describes none of summer's numbers.
+"$PROGRAM" convert levels/big.csv -t winter.tiles -o maps --force > /dev/null
+test "$("$PROGRAM" reskin "$big" -t winter.tiles -o out --force)" \
+  = "$big: saved as big.winter.csv, 1,000,000 unchecked, first at (0, 0)"
+cmp levels/big.csv out/big.winter.csv
