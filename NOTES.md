@@ -1,11 +1,7 @@
 # Notes
 
 ## Open questions
-- **Should `--style` redraw an override that has a label of its own, such as `worn`?** The ticket
-  for `--style` says that it goes for every cell, but doesn't lift rule 9, by which an override only
-  loses its label with `--plain`. We keep rule 9, so a `worn` override stays `worn` under
-  `--style snowy`. With `--plain` too, it's drawn `snowy` like any other cell, even if the season
-  has its `worn` tile. If it should always be `snowy`, rule 9 needs an exception for `--style`.
+None.
 
 ## Rules that must always hold
 1. Redrawing a converted map's saved file with its own tileset, labelled or not, and without
@@ -19,7 +15,7 @@
 8. A reskin never has a tile that its tileset lacks, unless that cell was empty or undescribed.
 9. An outvoted or variant override is never drawn with other corners than its original tile had,
    unless its map was converted before those corners were saved. Nor, without `--plain`, does it
-   lose its label.
+   lose its label, even under `--style`.
 10. The list of missing tiles is whole: each cell that can't be drawn is counted under every tile
     that it lacks, and no other cell is counted. That holds even if the season lacks a terrain.
 11. `reskin` only replaces a different file if I ask it to, and only if that reads as a CSV map.

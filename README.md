@@ -42,10 +42,11 @@ Build it with `stet build -o tmp/terrain`, and then:
 - `reskin` saves what `redraw` would print for any number of maps, and lists every missing tile.
   Both take `--style LABEL`, to draw with the season's tiles that have that label.
 
-**`convert` and `reskin` can't read a map or a tileset through a link that's in the `--out` folder and
-leads out of it,** whether the link is to the file or to a folder. They refuse it with "access is
-denied". Name the file by its real path, or use another `--out` folder. Following such a link would
-take the right to read any file, and the program may only read those that you name, and `--out`.
+**`convert` and `reskin` can't read a map or a tileset through a link that's in the `--out` folder
+and leads out of it,** whether the link is to the file or to a folder. They refuse it with "access
+is denied". Name the file by its real path, or use another `--out` folder, and ignore the line that
+starts with "Limits:". Following such a link would take the right to read any file, and the program
+may only read what you name on its command line.
 
 The exit code is 0 for success, 1 for a problem with a file or the output, and 2 for a wrong command
 line. `show` and `redraw` stop quietly with 141 if their reader goes away, as with `| head`.
@@ -66,9 +67,9 @@ A cell that the season's decoration fills lacks nothing, and an `empty` cell sta
 
 **Some cells can't be checked,** since nothing says what they looked like. An `undescribed` override
 keeps its old number, which the season may lack, or use for something else. **Flipped and rotated
-tiles meet this limit:** each is a number of its own, such as 2147483648, and is `undescribed` unless
-the map's own tileset has a line for it. An `outvoted` or `variant` override that was saved without
-`kept_grounds` keeps its number too, which only has to be ground.
+tiles meet this limit:** each is a number of its own, such as 2147483648, and is `undescribed`
+unless the map's own tileset has a line for it. An `outvoted` or `variant` override that was saved
+without `kept_grounds` keeps its number too, which only has to be ground.
 
 `reskin` saves such a map and succeeds, but says how many cells are "unchecked", and which is first
 in reading order. Empty cells don't count, nor do those that the season's decoration fills. Convert
@@ -196,12 +197,14 @@ themselves, and not by the converter's code.
 
 - With the same tileset, a saved map is always accepted and reads back unchanged. So the rules above
   hold of the file too.
+- A newly saved map can be read with any tileset, whatever terrains that lacks. Reading it changes
+  none of the tileset's tiles.
 - An old map in the form that `redraw` prints is always accepted, and comes back byte for byte.
 - If any tileset redraws a newly saved map, each cell with an `outvoted` or `variant` override has
   its original tile's four corners, by name, or else a decoration that fills it. Without `--plain`,
   it also has that tile's label, if there was one. Both hold with any `--style` too.
 
-**Proved of reskinning** (src/painted.stet, src/missing.stet):
+**Proved of reskinning** (src/painted.stet, src/missing.stet, src/unchecked.stet):
 
 - For an override that was saved with its corners, the search by label, number or order follows the
   rules under "Reskinning". It only finds nothing if the season has no such tile. That the cell is
@@ -210,6 +213,8 @@ themselves, and not by the converter's code.
   counted. Adding a map to the list loses no count, and "first at" is the first such cell.
 - Ground is only listed as missing if the season has no such tile. That the list names the very
   ground that the cell needs is only tested.
+- The count of a map's unchecked cells is exact, and "first at" is the first of them. That `reskin`
+  prints them for each map that it saves is only tested.
 - `--style` never changes a cell's corners or its decoration, nor which cells can be drawn. A cell
   gets its tile in that style whenever the rules under "Styles" give it one, and otherwise stays as
   it was.
@@ -236,7 +241,10 @@ that the real editor chooses the first tile.
 - Reading an old map with spaces, blank lines or other untidiness, and refusing damaged files and
   unevenly spaced rows.
 - That another season's tileset finds the terrains and decorations by name, and draws the right
-  tiles for them.
+  tiles for them, and that the commands answer the same whether or not it lists a terrain that it
+  has no tiles for.
+- Which tile `show` gives for an override, naming a file that's left in `--out`, and the advice
+  about links.
 - That `--plain` and `--style` get from the command line to the drawing, and `--plain` to the list
   of missing tiles.
 - That `--plain` stands in whenever it can, and only for an override whose own tile is missing, and
@@ -253,7 +261,8 @@ that the real editor chooses the first tile.
 src/round_trip.tests compares saved maps with a model of the editor, on generated tilesets in no
 order of number and maps of up to 24 by 24. The readers' tests lay those out with generated spacing,
 comments and line ends. src/main.tests compares all that `reskin` prints and saves with that model,
-for generated seasons, with and without a style. The scripts in test/ try up to a million cells.
+for generated seasons, with and without a style, and likewise `show`'s list of overrides. The
+scripts in test/ try links, and up to a million cells.
 
 A map of 1,000 by 1,000 converts in under a second, or in about four if every corner is a tie.
 Terrains are looked up one by one, so a tileset with thousands of them is slow.
