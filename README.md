@@ -84,9 +84,9 @@ described since.
     ground grass grass water water: 3 cells in 1 map, first at (0, 1) in maps/shore.terrain.json
 
 A file is named for its map, less any ending `.terrain.json`, and its tileset, less the last
-extension. Nothing is saved for a map that can't be drawn. If `--out` already has a file of its name,
-that's left alone, even with `--force`, and the map's line says so. A map that can't be read or
-saved is only reported on standard error. Like `convert`, `reskin` refuses clashing names, carries
+extension. Nothing is saved for a map that can't be drawn. If `--out` already has a file of its
+name, that's left alone, even with `--force`, and the map's line says so. A map that can't be read
+or saved is only reported on standard error. Like `convert`, `reskin` refuses clashing names, carries
 on past a bad map, and exits with 1 unless all were saved.
 
 A different file is only replaced with `--force`, and only if it reads as a CSV map. **An old,
