@@ -38,7 +38,7 @@ Build it with `stet build -o tmp/terrain`, and then:
   under any decoration. If there's none, it names the tile as `reskin`'s list does, and adds
   "(missing)".
 - `redraw` prints the tiles as CSV, with the map's own tileset or another season's. If a cell can't
-  be drawn, it prints nothing and names the first such cell.
+  be drawn, it prints nothing and names only the first such cell, in reading order.
 - `reskin` saves what `redraw` would print for any number of maps, and lists every missing tile.
   Both take `--style LABEL`, to draw with the season's tiles that have that label.
 
