@@ -9,39 +9,24 @@ import ./editor { Drawn, EditorMap, missing_lines }
 import ./samples { lake_text, summer_text }
 import ./worlds { Recipe, World }
 
-fn with_tool(scene: fn()) {
+pub fn with_files(files: [(Text, Text)], scene: fn()) {
   scenarios.run(
     main,
     autostart: false,
-    files: [
-      ("summer", summer_text),
-      ("lake.csv", lake_text),
-      ("lake.txt", "15\n"),
-      ("bad.csv", "0,x\n"),
-    ],
+    files: files.map(((path, text)) => (path[..], text.bytes)),
     scene,
   )
+}
+
+fn with_tool(scene: fn()) {
+  with_files([("summer", summer_text), ("lake.csv", lake_text)], scene)
 }
 
 const convert_lake = "convert lake.csv -t summer -o new"
 const lake_output = "new/lake.terrain.json"
 
-const lake_summary =
-  "lake.csv: 12 by 7, 4 decorations, 3 overrides (1 outvoted, 1 variant, 1 empty)\n"
-
-fn failure(message: Str) -> CommandResult {
+pub fn failure(message: Str) -> CommandResult {
   CommandResult { exit_code: 1, stderr: "terrain: {message}\n" }
-}
-
-fn not_converted(message: Str) -> CommandResult {
-  failure("{message}\nterrain: 1 map wasn't converted")
-}
-
-test "a converted map redraws as the original" with scenarios {
-  with_tool(() => {
-    expect run_command(convert_lake) == CommandResult { stdout: lake_summary }
-    expect run_command("redraw {lake_output} --tiles summer") == CommandResult { stdout: lake_text }
-  })
 }
 
 test "show marks each override and explains it" with scenarios {
@@ -348,103 +333,6 @@ test "--plain asks for any tile with the corners, if there's none" with scenario
     write_file("flood", season("grass water", [(40, "water")]))
     expect run_command("redraw {shore} --tiles flood --plain")
       == failure("{shore}: cell (0, 0) needs a tile for \"ground grass grass grass grass\"")
-  })
-}
-
-test "a bad map doesn't stop the others" with scenarios {
-  with_tool(() => {
-    expect run_command("convert bad.csv lake.csv -t summer --out new") == CommandResult {
-      ..not_converted("bad.csv: line 1: field 2 isn't a tile number"),
-      stdout: lake_summary,
-    }
-
-    expect read_file(lake_output) is not none
-    expect read_file("new/bad.terrain.json") is none
-  })
-}
-
-test "a file of two layers is refused, but a double-spaced one isn't" with scenarios {
-  with_tool(() => {
-    write_file("layers.csv", "0,0\n0,0\n\n-1,60\n-1,-1\n")
-    write_file("spaced.csv", "\n\n0,0\r\r\n0,0\r\r\n0,60\r\r\n\n")
-    expect run_command("convert layers.csv spaced.csv -t summer -o new") == CommandResult {
-      ..not_converted(
-        "layers.csv: line 4: the rows aren't evenly spaced, and a file holds one layer"
-      ),
-      stdout: "spaced.csv: 2 by 3, 1 decoration, 0 overrides\n",
-    }
-
-    expect read_file("new/layers.terrain.json") is none
-  })
-}
-
-test "every map is converted even if nobody reads the report" with scenarios {
-  with_tool(() => {
-    for name in ["b", "c"] { write_file("{name}.csv", "0\n") }
-    tool = start_command("convert lake.csv b.csv c.csv -t summer -o new")
-    tool.close_output()
-    exit_code = tool.wait_for_exit(1m)
-    expect ["lake", "b", "c"].all(name => read_file("new/{name}.terrain.json") is not none)
-    expect exit_code == 1
-    expect tool.stderr() == "terrain: standard output: it's closed\n"
-  })
-}
-
-test "nothing is written after a mistake in the command or the tileset" with scenarios {
-  with_tool(() => {
-    expect run_command("convert lake.csv -t summer").exit_code == 2
-    expect run_command("convert lake.csv -t x -o new") == failure("x: no such file or folder")
-    expect run_command("convert lake.csv -t bad.csv -o new")
-      == failure(`bad.csv: line 1: expected "terrains NAME..." first`)
-    expect run_command("convert lake.csv old/Lake.csv -t summer -o new --force")
-      == failure("lake.csv and old/Lake.csv would both be saved as Lake.terrain.json")
-    expect read_file(lake_output) is none
-  })
-}
-
-test "names that some disks can't tell apart are refused, whatever their letters" with scenarios {
-  with_tool(() => {
-    other = each("Été", "e\u{301}te\u{301}")
-    write_file("été.csv", "0\n")
-    write_file("{other}.csv", "15\n")
-    expect run_command("convert été.csv {other}.csv -t summer -o new --force")
-      == failure("été.csv and {other}.csv would both be saved as {other}.terrain.json")
-
-    write_file("ete.csv", "15\n")
-    expect run_command("convert été.csv ete.csv -t summer -o new").exit_code == 0
-  })
-}
-
-test "a different converted map is only replaced by force" with scenarios {
-  with_tool(() => {
-    expect run_command(convert_lake).exit_code == 0
-    expect run_command(convert_lake).exit_code == 0
-    saved = read_file(lake_output)
-    expect run_command("convert lake.txt -t summer -o new")
-      == not_converted("{lake_output}: holds a different map, which --force would replace")
-    expect read_file(lake_output) == saved
-    expect run_command("convert lake.txt -t summer -o new --force").exit_code == 0
-    expect run_command("redraw {lake_output} -t summer").stdout == "15\n"
-  })
-}
-
-test "an old map isn't overwritten, even by force" with scenarios {
-  with_tool(() => {
-    write_file(lake_output, "0,0\n")
-    expect run_command("{convert_lake} --force")
-      == not_converted("{lake_output}: is in the way, and isn't a converted map")
-    expect read_file(lake_output) == "0,0\n"
-  })
-}
-
-test "of two runs that want the same name, only one succeeds" with scenarios {
-  with_tool(() => check_concurrent(convert_lake, "convert lake.txt -t summer -o new"))
-}
-
-test "whatever fails, a converted map is the old one or the new one" with scenarios {
-  with_tool(() => {
-    expect run_command(convert_lake).exit_code == 0
-    check_all_or_nothing("convert lake.txt -t summer -o new --force")
   })
 }
 
