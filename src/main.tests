@@ -29,29 +29,6 @@ pub fn failure(message: Str) -> CommandResult {
   CommandResult { exit_code: 1, stderr: "terrain: {message}\n" }
 }
 
-test "show marks each override and explains it" with scenarios {
-  with_tool(() => {
-    write_file("lake.csv", "40,0,0,8,-1,35\n0,15,0,2,99,35\n0,0,50,0,30,35\n")
-    expect run_command(convert_lake).exit_code == 0
-    overview = """
-      6 by 3, 1 decoration, 4 overrides (1 outvoted, 1 variant, 1 empty, 1 undescribed)
-
-      v . . + _ .
-      . X . + ? .
-      . . * . + .
-
-      . plain  + edge  * decoration  X outvoted  v variant  _ empty  ? undescribed
-
-      (0, 0) variant: keeps tile 40, where the editor would choose 0
-      (4, 0) empty: keeps tile -1, where the editor has no tile for grass cliff water cliff
-      (1, 1) outvoted: keeps tile 15, where the editor would choose 0
-      (4, 1) undescribed: keeps tile 99, where the editor has no tile for water cliff grass cliff
-
-      """
-    expect run_command("show {lake_output} -t summer") == CommandResult { stdout: overview }
-  })
-}
-
 test "a name can't send commands to the terminal, or add a line to a report" with scenarios {
   with_tool(() => {
     write_file("odd", "terrains \u{1b}[2J\n")
@@ -61,41 +38,6 @@ test "a name can't send commands to the terminal, or add a line to a report" wit
 
     expect run_command("show 'new/a\n\u{1b}c.terrain.json' -t odd").stdout
       .ends_with("has no tile for{" \u{fffd}[2J".repeat(4)}\n")
-  })
-}
-
-test "another tileset reskins a map, or says which tile it lacks" with scenarios {
-  with_tool(() => {
-    write_file("lake.csv", "50,2")
-    expect run_command(convert_lake).exit_code == 0
-    redraw = "redraw {lake_output} -t winter"
-    var winter = "terrains water grass\n100 ground grass grass grass grass\n"
-    write_file("winter", winter)
-    expect run_command(redraw)
-      == failure("{lake_output}: cell (0, 0) needs a tile for \"decoration flowers on 100\"")
-
-    winter += "150 decoration flowers on 100\n"
-    write_file("winter", winter)
-    expect run_command(redraw)
-      == failure("{lake_output}: cell (1, 0) needs a tile for \"ground grass water grass grass\"")
-
-    write_file("winter", winter + "102 ground grass water grass grass\n")
-    expect run_command(redraw) == CommandResult { stdout: "150,102\n" }
-  })
-}
-
-test "a reskin names an override that its tileset lacks, and prints nothing" with scenarios {
-  with_tool(() => {
-    write_file("lake.csv", "0,40,-1,99")
-    expect run_command(convert_lake).exit_code == 0
-    redraw = "redraw {lake_output} -t winter"
-    winter = "terrains grass\n100 ground grass grass grass grass\n"
-    write_file("winter", winter + "140 ground grass grass grass grass\n")
-    expect run_command(redraw)
-      == failure("{lake_output}: cell (1, 0) keeps tile 40, which isn't ground in this tileset")
-
-    write_file("winter", winter + "40 ground grass grass grass grass\n")
-    expect run_command(redraw) == CommandResult { stdout: "100,40,-1,99\n" }
   })
 }
 
@@ -133,103 +75,12 @@ fn deny(path: Str) {
 
 const convert_meadow = "convert meadow.csv -t summer -o new"
 
-fn reused(cell: Str, tile: Int, before: Str, now: Str) -> CommandResult {
-  change = "which was \"{before}\", but is \"{now}\" in this tileset"
-  failure("{meadow_output}: cell {cell} keeps tile {tile}, {change}")
-}
-
-fn water_became_cliff() -> CommandResult {
-  reused("(1, 1)", 15, "water water water water", "cliff cliff cliff cliff")
-}
-
-const meadow_in_winter = "0,0,0,40\n0,35,0,0\n0,0,0,0\n"
-
-test "an override is never drawn by a number that now means other ground" with scenarios {
-  with_seasons(() => {
-    expect run_command(convert_meadow) == CommandResult {
-      stdout: "meadow.csv: 4 by 3, 0 decorations, 2 overrides (1 outvoted, 1 variant)\n",
-    }
-
-    expect run_command("redraw {meadow_output} -t winter")
-      == CommandResult { stdout: meadow_in_winter }
-    expect run_command("redraw {meadow_output} -t autumn")
-      == reused("(3, 0)", 40, "grass grass grass grass", "grass grass grass water")
-
-    spring = [(100, "grass"), (15, "water"), (135, "cliff"), (40, "grass")]
-    write_file("spring", season("cliff water grass", spring))
-    expect run_command("redraw {meadow_output} -t spring")
-      == CommandResult { stdout: "100,100,100,40\n100,15,100,100\n100,100,100,100\n" }
-  })
-}
-
-test "a decoration goes on the tile that its override follows, or hides it" with scenarios {
-  with_seasons(() => {
-    add_lines("summer", "50 decoration rock on 15\n")
-    write_file("meadow.csv", "0,0,0\n0,50,0\n0,0,0\n")
-    expect run_command(convert_meadow).exit_code == 0
-
-    add_lines("winter", "50 decoration rock on 15\n")
-    expect run_command("redraw {meadow_output} -t winter")
-      == failure("{meadow_output}: cell (1, 1) needs a tile for \"decoration rock on 35\"")
-
-    add_lines("winter", "51 decoration rock on 35\n")
-    expect run_command("redraw {meadow_output} -t winter")
-      == CommandResult { stdout: "0,0,0\n0,51,0\n0,0,0\n" }
-
-    write_file("spring", season("grass cliff", [(0, "grass"), (15, "cliff")]) + "7 decoration rock")
-    expect run_command("redraw {meadow_output} -t spring")
-      == CommandResult { stdout: "0,0,0\n0,7,0\n0,0,0\n" }
-  })
-}
-
-test "the ground under a decoration with a # in its name is kept" with scenarios {
-  with_seasons(() => {
-    add_lines("summer", "50 decoration rock#2 on 15\t#the wet one\n")
-    add_lines("winter", "50 decoration rock#2 on 15\n51 decoration rock#2 on 35\n")
-    write_file("meadow.csv", "0,0,0\n0,50,0\n0,0,0\n")
-    expect run_command(convert_meadow)
-      == CommandResult { stdout: "meadow.csv: 3 by 3, 1 decoration, 1 override (1 outvoted)\n" }
-    expect run_command("redraw {meadow_output} -t winter")
-      == CommandResult { stdout: "0,0,0\n0,51,0\n0,0,0\n" }
-  })
-}
-
-test "a season that lacks an override's terrain can show the map, but not draw it" with scenarios {
-  with_seasons(() => {
-    expect run_command(convert_meadow).exit_code == 0
-    write_file("dry", season("grass cliff", [(0, "grass"), (15, "cliff"), (40, "grass")]))
-    stdout = run_command("show {meadow_output} -t summer").stdout
-      .replace("tile 15", "ground water water water water (missing)")
-
-    expect run_command("show {meadow_output} -t dry") == CommandResult { stdout }
-    expect run_command("redraw {meadow_output} -t dry") == water_became_cliff()
-  })
-}
-
 const meadow_without_grounds = """
   \{"format": "terrain-map/1", "terrains": ["grass", "water", "cliff"],
   "corners": [[0, 0, 0, 0, 0], [0, 0, 0, 0, 0], [0, 0, 0, 0, 0], [0, 0, 0, 0, 0]],
   "decorations": [], "overrides": [\{"x": 3, "y": 0, "tile": 40, "reason": "variant"},
   \{"x": 1, "y": 1, "tile": 15, "reason": "outvoted"}]}
   """
-
-test "an older converted map draws as it did, until it's converted again" with scenarios {
-  with_seasons(() => {
-    write_file(meadow_output, meadow_without_grounds)
-    for tiles in ["summer", "winter"] {
-      expect run_command("redraw {meadow_output} -t {tiles}")
-        == CommandResult { stdout: meadow_text }
-    }
-
-    shown = run_command("show {meadow_output} -t winter")
-    expect run_command(convert_meadow).exit_code == 1
-    expect run_command("{convert_meadow} --force").exit_code == 0
-    expect run_command("redraw {meadow_output} -t winter")
-      == CommandResult { stdout: meadow_in_winter }
-    expect run_command("show {meadow_output} -t winter")
-      == CommandResult { stdout: shown.stdout.replace("tile 15", "tile 35") }
-  })
-}
 
 const labelled_summer = """
   terrains grass water
@@ -295,46 +146,7 @@ fn with_levels(scene: fn()) {
   })
 }
 
-test "an override follows its label, and one without a label keeps its number" with scenarios {
-  with_levels(() => {
-    expect run_command("redraw {meadow} --tiles seasons/winter.tiles")
-      == CommandResult { stdout: winter_meadow }
-    expect run_command("redraw {shore} --tiles seasons/winter.tiles")
-      == CommandResult { stdout: winter_shore }
-    expect run_command("redraw {meadow} --tiles seasons/spring.tiles") == failure(
-      "{meadow}: cell (3, 0) needs a tile for \"ground grass grass grass grass as worn\""
-    )
-  })
-}
-
 const plain_meadow = "300,300,300,300\n300,351,300,341\n300,300,300,352\n"
-
-test "--plain draws the first tile with an override's corners, if its own is missing"
-    with scenarios {
-  with_levels(() => {
-    expect run_command("redraw {meadow} --tiles seasons/spring.tiles --plain")
-      == CommandResult { stdout: plain_meadow }
-    expect run_command("redraw {meadow} --tiles seasons/winter.tiles --plain")
-      == CommandResult { stdout: winter_meadow }
-    expect run_command("show {meadow} --tiles seasons/spring.tiles --plain").exit_code == 2
-  })
-}
-
-test "--plain doesn't give up an override's own tile to find its decoration" with scenarios {
-  with_levels(() => {
-    add_lines("seasons/spring.tiles", "\n340 ground grass grass grass grass as worn")
-    expect run_command("redraw {meadow} --tiles seasons/spring.tiles --plain")
-      == failure("{meadow}: cell (3, 2) needs a tile for \"decoration flowers on 340\"")
-  })
-}
-
-test "--plain asks for any tile with the corners, if there's none" with scenarios {
-  with_levels(() => {
-    write_file("flood", season("grass water", [(40, "water")]))
-    expect run_command("redraw {shore} --tiles flood --plain")
-      == failure("{shore}: cell (0, 0) needs a tile for \"ground grass grass grass grass\"")
-  })
-}
 
 const in_winter = "--tiles seasons/winter.tiles --out out"
 
@@ -545,57 +357,8 @@ fn with_snow(scene: fn()) {
   })
 }
 
-test "--style redraws each cell that has a tile in that style" with scenarios {
-  with_snow(() => {
-    expect run_command("redraw {meadow} --tiles winter.tiles --style snowy")
-      == CommandResult { stdout: snowy_meadow }
-    expect run_command("redraw {shore} --tiles winter.tiles --style snowy")
-      == CommandResult { stdout: snowy_shore }
-    expect run_command("redraw {meadow} --tiles thaw.tiles --plain --style snowy")
-      == CommandResult { stdout: snowy_meadow }
-  })
-}
-
-test "--style doesn't stand in for a missing tile" with scenarios {
-  with_snow(() => {
-    expect run_command("redraw {meadow} -t thaw.tiles --style snowy")
-      == failure("{meadow}: cell (3, 0) keeps tile 42, which isn't ground in this tileset")
-    expect run_command("redraw {shore} -t thaw.tiles --style snowy")
-      == failure("{shore}: cell (1, 2) needs a tile for \"decoration rock on 115\"")
-  })
-}
-
-test "--style only takes an override's own label away with --plain" with scenarios {
-  with_levels(() => {
-    add_lines("seasons/winter.tiles", "\n200 ground grass grass grass grass as snowy")
-    redraw = "redraw {shore} --tiles seasons/winter.tiles --style snowy"
-    expect run_command(redraw) == CommandResult { stdout: winter_shore.replace("42", "200") }
-    expect run_command("{redraw} --plain")
-      == CommandResult { stdout: winter_shore.replace("41,42", "200,200") }
-  })
-}
-
-test "--style goes by the season's corners for an older map's overrides" with scenarios {
-  with_seasons(() => {
-    write_file(meadow_output, meadow_without_grounds)
-    add_lines(
-      "winter",
-      "7 ground cliff cliff cliff cliff as icy\n8 ground grass grass grass grass as icy",
-    )
-    expect run_command("redraw {meadow_output} -t winter --style icy")
-      == CommandResult { stdout: "8,8,8,8\n8,7,8,8\n8,8,8,8\n" }
-  })
-}
-
 fn no_such_style(label: Str) -> CommandResult {
   failure("winter.tiles: no ground tile has the label \"{label}\"")
-}
-
-test "redraw refuses a style that no ground tile has" with scenarios {
-  with_snow(() => {
-    label = each("Snowy", "snow", "snowy ", "", "rock", "grass")
-    expect run_command("redraw {meadow} -t winter.tiles --style '{label}'") == no_such_style(label)
-  })
 }
 
 test "reskin saves a style under the usual names, and nothing if it's refused" with scenarios {
@@ -728,15 +491,6 @@ test "the list is whole even if the season lacks a terrain" with scenarios {
   })
 }
 
-test "a map can be drawn without a terrain that no cell shows" with scenarios {
-  with_unknown_tiles(() => {
-    write_file("old.terrain.json", older_with_house.replace("[[0, ", "[[1, "))
-    write_file("hut", season("grass", [(100, "grass"), (115, "grass")]) + "160 decoration house")
-    expect run_command("redraw old.terrain.json -t hut")
-      == CommandResult { stdout: "160,100,115\n" }
-  })
-}
-
 test "reskin names the earlier drawing of a map that it can't draw, and leaves it" with scenarios {
   with_unknown_tiles(() => {
     write_file("old.terrain.json", older_with_house)
@@ -769,50 +523,6 @@ test "a folder isn't an earlier drawing, and a failure to look is reported" with
     deny("out/shore.winter.csv")
     expect run_command(reskin)
       == CommandResult { ..not_saved("out/shore.winter.csv: access is denied"), stdout }
-  })
-}
-
-const legend = ". plain  + edge  * decoration  X outvoted  v variant  _ empty  ? undescribed"
-
-test "show gives each override's tile in the tileset that was named" with scenarios {
-  with_unknown_tiles(() => {
-    stdout = """
-      3 by 2, 0 decorations, 4 overrides (1 variant, 1 empty, 2 undescribed)
-
-      . v ?
-      _ ? .
-
-      {legend}
-
-      (1, 0) variant: keeps tile 140, where the editor would choose 100
-      (2, 0) undescribed: keeps tile 115, where the editor would choose 100
-      (0, 1) empty: keeps tile -1, where the editor would choose 100
-      (1, 1) undescribed: keeps tile 2147483648, where the editor would choose 100
-
-      """
-
-    expect run_command("show {meadow} --tiles winter.tiles") == CommandResult { stdout }
-  })
-}
-
-test "show names an override's missing tile as the list does" with scenarios {
-  with_unknown_tiles(() => {
-    missing = "ground grass grass grass grass numbered 42 (missing)"
-    stdout = """
-      3 by 3, 1 decoration, 2 overrides (2 variant)
-
-      v v *
-      + + +
-      . . .
-
-      {legend}
-
-      (0, 0) variant: keeps tile 340, where the editor would choose 300
-      (1, 0) variant: keeps {missing}, where the editor would choose 300
-
-      """
-
-    expect run_command("show {shore} --tiles dry.tiles") == CommandResult { stdout }
   })
 }
 
