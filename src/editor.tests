@@ -158,21 +158,3 @@ pub fn EditorMap.override_lines(self, season: World) -> List<Text> {
     line.replace("\u{1}", "\u{fffd}")
   })
 }
-
-// The lines of the list of missing tiles, for these maps' names and cells.
-pub fn missing_lines(maps: [(Text, List<Drawn>)]) -> List<Text> {
-  names = Set.of(maps.flat_map(map => map.1.flat_map(cell => cell.lacks))).keys()
-  lines = names.map(name => {
-    lacking = maps
-      .map(map => (map.0, map.1.filter(cell => cell.lacks.has(name))))
-      .filter(map => not map.1.is_empty())
-
-    cells = lacking.sum(map => map.1.size)
-    (first_map, first) = (lacking[0].0, lacking[0].1[0])
-    shown = name.replace("\u{1}", "\u{fffd}")
-    counts = "{cells.with_noun("cell")} in {lacking.size.with_noun("map")}"
-    (-cells, shown, "{shown}: {counts}, first at ({first.x}, {first.y}) in {first_map}\n")
-  })
-
-  lines.sorted().map(line => line.2)
-}

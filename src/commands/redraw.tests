@@ -229,6 +229,7 @@ test "--style goes by the season's corners for an older map's overrides" with sc
 test "redraw refuses a style that no ground tile has" with scenarios {
   with_converted_maps(() => {
     label = each("Snowy", "snow", "snowy ", "", "rock", "grass")
-    expect run_command("redraw {village} -t winter.tiles --style '{label}'") == no_such_style(label)
+    expect run_command("redraw {village} -t winter.tiles --style '{label}'")
+      == no_such_style("winter.tiles", label)
   })
 }

@@ -2,11 +2,13 @@ import server/scenarios {
   CommandResult, check_all_or_nothing, check_concurrent, read_file, run_command, start_command,
   write_file,
 }
-import ../main { deny, failure }
+import ../main { deny, failure, with_files }
+import ../worlds { Recipe, World }
+import ./reskin_model { Level, expected_exit_code, expected_report }
 import ./studio {
-  add_lines, beach, flat_tiles, meadow, no_such_style, older_farm, older_pond, older_pond_text,
-  plain_spring_meadow, pond, ruins, shore, snowy_beach, snowy_village, spring_tiles, summer_tiles,
-  village, winter_meadow, winter_shore, with_converted_maps,
+  add_generated_level, add_lines, beach, flat_tiles, meadow, no_such_style, older_farm, older_pond,
+  older_pond_text, plain_spring_meadow, pond, ruins, shore, snowy_beach, snowy_village,
+  spring_tiles, summer_tiles, village, winter_meadow, winter_shore, with_converted_maps,
 }
 
 fn not_saved(message: Str) -> CommandResult { failure("{message}\nterrain: 1 map wasn't saved") }
@@ -143,7 +145,7 @@ test "the list is whole even if the season lacks a terrain" with scenarios {
 test "reskin saves a style under the usual names, and nothing if it's refused" with scenarios {
   with_converted_maps(() => {
     reskin = "reskin {village} {beach} --tiles winter.tiles --out out"
-    expect run_command("{reskin} --style Snowy") == no_such_style("Snowy")
+    expect run_command("{reskin} --style Snowy") == no_such_style("winter.tiles", "Snowy")
     expect ["village", "beach"].all(name => read_file("out/{name}.winter.csv") is none)
 
     expect run_command("{reskin} --style snowy") == CommandResult {
@@ -290,5 +292,78 @@ test "whatever fails, a reskinned map is the old one or the new one" with scenar
   with_converted_maps(() => {
     write_file("out/meadow.winter.csv", "1,2\n3,4\n")
     check_all_or_nothing("reskin {meadow} {in_winter} --force")
+  })
+}
+
+// Generated maps and seasons.
+
+// What --out holds for a map before the run.
+table Earlier | text: Str? {
+  nothing     | none
+  drawing     | some("1,2\n")
+  note        | some("Ask the artists first.\n")
+  blank       | some("")
+}
+
+data Flags { plain: Bool, force: Bool, style: Text? }
+
+fn Flags.text(self) -> Text {
+  var text = ""
+  if @plain { text += " --plain" }
+  if @force { text += " --force" }
+  if @style is some(label) { text += " --style '{label}'" }
+  text
+}
+
+// Converts three overlapping parts of a world's map, one as an older map, and writes season.tiles.
+fn set_up_batch(own: World, season: World, flags: Flags, earlier: [Earlier; 3]) -> List<Level> {
+  write_file("season.tiles", season.tileset_text())
+  half = own.rows.size / 2
+  parts = [("c", own.rows[half..]), ("a", own.rows[..1]), ("b", own.rows[..half + 1])]
+  var levels = List<Level>()
+  for at, (name, rows) in parts {
+    saved = add_generated_level(name, World { ..own, rows }, is_older: name == "a")
+    var level = Level {
+      path: "maps/{name}.terrain.json",
+      saved_name: "{name}.season.csv",
+      drawing: saved.cells_in(season, flags.plain, flags.style),
+    }
+
+    // A file in the way of a map that can be drawn has tests of its own.
+    if earlier[at].text is some(text) and level.gaps() > 0 {
+      write_file("out/{level.saved_name}", text)
+      level.earlier = text
+    }
+
+    levels.push(level)
+  }
+
+  levels
+}
+
+test "reskin prints and saves what the model does" (
+  recipe: Recipe,
+  seed: u64,
+  plain: Bool,
+  force: Bool,
+  earlier: [Earlier; 3],
+) with scenarios {
+  set_time_limit(120s)
+  flags = Flags { plain, force, style: each(none, "pré") }
+  own = recipe.world()
+  var season = own.next_season(seed)
+  if flags.style is some(label) { season = season.with_style(label, seed) }
+  with_files([], () => {
+    levels = set_up_batch(own, season, flags, earlier)
+    paths = levels.map(level => level.path).join(" ")
+    ran = run_command("reskin {paths} -t season.tiles -o out{flags.text()}")
+    if flags.style is some(label) and season.grounds.all(ground => ground.label != label) {
+      expect ran == no_such_style("season.tiles", label)
+      return
+    }
+
+    expect ran.stdout == expected_report(levels)
+    expect ran.exit_code == expected_exit_code(levels)
+    for level in levels { expect read_file("out/{level.saved_name}") == level.file() }
   })
 }

@@ -1,6 +1,9 @@
 import server/scenarios { CommandResult, run_command, write_file }
+import ../main { with_files }
+import ../worlds { Recipe }
 import ./studio {
-  add_level, flat_tiles, meadow, older_pond, pond, ruins, shore, with_converted_maps,
+  add_generated_level, add_level, flat_tiles, meadow, older_pond, pond, ruins, shore,
+  with_converted_maps,
 }
 
 const legend = ". plain  + edge  * decoration  X outvoted  v variant  _ empty  ? undescribed"
@@ -91,5 +94,22 @@ test "an older map's override is shown by its number, and a newer one's is follo
 test "show doesn't take --plain" with scenarios {
   with_converted_maps(() => {
     expect run_command("show {meadow} --tiles spring.tiles --plain").exit_code == 2
+  })
+}
+
+test "show explains each override as the model does" (recipe: Recipe, seed: u64, is_older: Bool)
+    with scenarios {
+  set_time_limit(120s)
+  own = recipe.world()
+  with_files([], () => {
+    saved = add_generated_level("a", own, is_older)
+    season = own.next_season(seed)
+    for tiles in [own, season, season.with_fewer_terrains(seed)] {
+      write_file("tiles", tiles.tileset_text())
+      ran = run_command("show maps/a.terrain.json -t tiles")
+      expect ran.exit_code == 0
+      lines = ran.stdout.lines().filter(line => line.starts_with("("))
+      expect lines.map(line => copy line) == saved.override_lines(tiles)
+    }
   })
 }

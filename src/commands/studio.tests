@@ -1,8 +1,11 @@
 // The tilesets and levels that the commands' tests share. Each name here means the same in every
 // test, so a test that needs some other tileset or map writes it under a name of its own.
+import json
 import server/scenarios { CommandResult, read_file, run_command, write_file }
+import ../editor { EditorMap }
 import ../main { failure, with_files }
 import ../samples { lake_text, summer_text }
+import ../worlds { World }
 
 // Every level is tiled with this. The tests mostly use these tiles of the example's:
 //
@@ -162,6 +165,22 @@ pub fn add_level(name: Str, rows: Str) -> Text {
   "maps/{name}.terrain.json"
 }
 
+// Converts a generated map with its own tileset, to maps/NAME.terrain.json. An older map is saved
+// without its overrides' corners.
+pub fn add_generated_level(name: Str, world: World, is_older: Bool) -> EditorMap {
+  write_file("own.tiles", world.tileset_text())
+  write_file("{name}.csv", world.csv())
+  expect run_command("convert {name}.csv -t own.tiles -o maps").exit_code == 0
+  path = "maps/{name}.terrain.json"
+  var saved = json.decode<EditorMap>(read_file(path) else panic("it was converted"))
+  if is_older {
+    saved.kept_grounds.clear()
+    write_file(path, json.encode(saved))
+  }
+
+  saved
+}
+
 // A tileset in which each tile has one terrain at all of its corners.
 pub fn flat_tiles(terrains: Str, grounds: [(Int, Str)]) -> Text {
   lines = grounds.map(((tile, name)) => "{tile} ground {name} {name} {name} {name}\n")
@@ -173,6 +192,6 @@ pub fn add_lines(name: Str, lines: Str) {
   write_file(name, "{text}{lines}")
 }
 
-pub fn no_such_style(label: Str) -> CommandResult {
-  failure("winter.tiles: no ground tile has the label \"{label}\"")
+pub fn no_such_style(tiles: Str, label: Str) -> CommandResult {
+  failure("{tiles}: no ground tile has the label \"{label}\"")
 }
