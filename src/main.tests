@@ -1,7 +1,7 @@
 // Runs the real main on a simulated machine. The tests here are of what several commands have in
 // common, and each command's own are in commands/.
-import server/scenarios { CommandResult, read_file, run_command, write_file }
 import file_details
+import server/scenarios { CommandResult, read_file, run_command, write_file }
 import ./commands/studio { add_generated_level, with_old_maps }
 import ./worlds { Recipe, World }
 

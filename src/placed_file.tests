@@ -1,9 +1,5 @@
+import ./samples { complaint }
 import ./worlds { Recipe, random_gaps, untidy }
-
-fn complaint(text: Str) -> Text? {
-  _ = parse(text) catch e { return e.message }
-  none
-}
 
 fn uneven_at(line: Int) -> Text {
   "line {line}: the rows aren't evenly spaced, and a file holds one layer"
@@ -56,7 +52,7 @@ test "a map is refused at its first uneven row" (recipe: Recipe, even_part: Perc
   text = untidy(world.csv(), ",", ",", gaps, seed)
   for y in 1..recipe.height {
     if gaps[y] != gaps[1] {
-      expect complaint(text) == uneven_at(gaps[..y + 1].sum() + y + 1)
+      expect complaint(parse, text) == uneven_at(gaps[..y + 1].sum() + y + 1)
       return
     }
   }
@@ -65,10 +61,10 @@ test "a map is refused at its first uneven row" (recipe: Recipe, even_part: Perc
 }
 
 test "a second layer is reported as one, whatever is in it" {
-  expect complaint("0,0\n0,0\n \u{a0}\n" + each("1,1", "1", "trees")) == uneven_at(4)
+  expect complaint(parse, "0,0\n0,0\n \u{a0}\n" + each("1,1", "1", "trees")) == uneven_at(4)
 }
 
 test "a first layer of one row is noticed if the second has more" {
-  expect complaint("0\n\n1\n1\n") == uneven_at(4)
+  expect complaint(parse, "0\n\n1\n1\n") == uneven_at(4)
   expect parse("0\n\n1\n").rows == [[0], [1]]
 }

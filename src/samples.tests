@@ -1,5 +1,6 @@
-// A tileset and maps that several modules' tests share.
+// A tileset, maps and helpers that several modules' tests share.
 import ./grid { Grid }
+import ./mistake { Mistake }
 import ./placed_file
 import ./tileset { Tile, Tileset }
 import ./tileset_file
@@ -13,6 +14,12 @@ pub fn summer() -> Tileset { tileset_file.parse(summer_text) }
 
 // Reads a map whose rows are separated by slashes.
 pub fn map_of(rows: Str) -> Grid<Tile> { placed_file.parse(rows.replace("/", "\n")) }
+
+// Why a reader refuses some text, if it does.
+pub fn complaint<T: Owned>(parse: fn(Str) -> T fails Mistake, text: Str) -> Text? {
+  _ = parse(text) catch e { return e.message }
+  none
+}
 
 // Every kind of tile, and few enough of them that neighbors often agree or tie.
 const palette: [Tile; 16] = [0, 15, 35, 12, 3, 10, 8, 9, 25, 40, 50, 52, 53, 60, -1, 99]

@@ -1,9 +1,5 @@
+import ./samples { complaint, summer }
 import ./worlds { Ground, Ornament, Recipe, random_gaps, untidy }
-
-fn complaint(text: Str) -> Text? {
-  _ = parse(text) catch e { return e.message }
-  none
-}
 
 test "reads each kind of line, in any order, with comments and Windows line ends" {
   tiles = parse(
@@ -27,7 +23,7 @@ test "a # inside a word is part of it" {
   tiles = parse("#Summer\nterrains a#1 b\n15 ground b b b a#1\n50 decoration rock#2 on 15\t#wet")
   expect tiles.terrains == ["a#1", "b"]
   expect tiles.decorations.get(50) == Decoration { name: "rock#2", ground: 15 }
-  expect complaint("terrains a\n15 ground a a a a\n50 decoration rock on 15#wet")
+  expect complaint(parse, "terrains a\n15 ground a a a a\n50 decoration rock on 15#wet")
     == `line 3: "15#wet" isn't a tile number`
 }
 
@@ -53,8 +49,8 @@ test "a ground tile may end with a label of one word" {
   expect tiles.labels == Map<Tile, Text>.of_pairs([(1, "as#1")])
 
   ending = each("as", "as #worn", "as well worn", "worn", "is worn")
-  expect complaint("terrains a\n1 ground a a a a {ending}") == malformed
-  expect complaint("terrains a\n1 decoration house as worn") == malformed
+  expect complaint(parse, "terrains a\n1 ground a a a a {ending}") == malformed
+  expect complaint(parse, "terrains a\n1 decoration house as worn") == malformed
 }
 
 test "two tiles can't have the same corners and label" {
@@ -66,29 +62,29 @@ test "two tiles can't have the same corners and label" {
     41 ground grass grass grass grass as
     """
 
-  expect complaint(text + " worn") == "line 5: tile 41 has the same corners and label as tile 40"
-  expect complaint(text + " Worn") is none
+  expect complaint(parse, text + " worn")
+    == "line 5: tile 41 has the same corners and label as tile 40"
+  expect complaint(parse, text + " Worn") is none
 }
 
 test "a mistake is reported with its line" {
-  expect complaint("# nothing") == "the tileset is empty"
-  expect complaint("\nterrains") == `line 2: expected "terrains NAME..." first`
-  expect complaint("terrains a a") == `line 1: the terrain "a" is listed twice`
-  expect complaint("terrains a\nx ground a a a a") == `line 2: "x" isn't a tile number`
-  expect complaint("terrains a\n1 ground a a b a") == `line 2: "b" isn't one of the terrains`
-  expect complaint("terrains a\n1 ground a a a") == malformed
-  expect complaint("terrains a\n1 ground a a a a\n1 ground a a a a")
+  expect complaint(parse, "# nothing") == "the tileset is empty"
+  expect complaint(parse, "\nterrains") == `line 2: expected "terrains NAME..." first`
+  expect complaint(parse, "terrains a a") == `line 1: the terrain "a" is listed twice`
+  expect complaint(parse, "terrains a\nx ground a a a a") == `line 2: "x" isn't a tile number`
+  expect complaint(parse, "terrains a\n1 ground a a b a") == `line 2: "b" isn't one of the terrains`
+  expect complaint(parse, "terrains a\n1 ground a a a") == malformed
+  expect complaint(parse, "terrains a\n1 ground a a a a\n1 ground a a a a")
     == "line 3: tile 1 is described twice"
-  expect complaint("terrains a\n1 decoration x on 1") == "line 2: tile 1 isn't described as ground"
-  expect complaint("terrains a\n1 decoration x\n2 decoration x")
+  expect complaint(parse, "terrains a\n1 decoration x on 1")
+    == "line 2: tile 1 isn't described as ground"
+  expect complaint(parse, "terrains a\n1 decoration x\n2 decoration x")
     == "line 3: tile 2 is the same as tile 1, so give its decoration another name"
-  expect complaint("terrains a\n0 ground a a a a\n1 decoration x\n2 decoration x on 0")
+  expect complaint(parse, "terrains a\n0 ground a a a a\n1 decoration x\n2 decoration x on 0")
     == "line 4: a decoration can't both fill its cell and be on a ground tile"
 }
 
-const summer: Str = embed "../example/summer.tiles"
-
-expect parse(summer).grounds.size == 32
+expect summer().grounds.size == 32
 
 test "however a tileset is laid out, it's read as what it describes" (recipe: Recipe, seed: u64) {
   world = recipe.world()
