@@ -51,6 +51,21 @@ test "a map can be drawn without a terrain that no cell shows" with scenarios {
   })
 }
 
+test "a control character in a missing tile's name never reaches the terminal" with scenarios {
+  with_converted_maps(() => {
+    add_lines(
+      "summer.tiles",
+      "55 decoration a\u{1b} on 0\n56 ground grass grass grass grass as b\u{1b}",
+    )
+    decorated = add_level("decorated", "55")
+    labelled = add_level("labelled", "56")
+    expect run_command("redraw {decorated} -t winter.tiles")
+      == needs_tile(decorated, "(0, 0)", `decoration a\x1b on 100`)
+    expect run_command("redraw {labelled} -t winter.tiles")
+      == needs_tile(labelled, "(0, 0)", "ground grass grass grass grass as b\u{fffd}")
+  })
+}
+
 // Overrides.
 
 test "redraw names an override that its tileset lacks, and prints nothing" with scenarios {

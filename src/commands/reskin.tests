@@ -224,6 +224,16 @@ test "every map is reskinned even if nobody reads the report" with scenarios {
   })
 }
 
+test "a map that wasn't saved is reported in place of lost output" with scenarios {
+  with_converted_maps(() => {
+    tool = start_command("reskin {shore} {ruins} -t thaw.tiles -o out")
+    tool.close_output()
+    expect tool.wait_for_exit(1m) == 1
+    expect read_file("out/ruins.thaw.csv") is not none
+    expect tool.stderr() == "terrain: 1 map wasn't saved\n"
+  })
+}
+
 // Files that are already in --out.
 
 test "reskin only replaces a different CSV map, and only by force" with scenarios {
