@@ -2,8 +2,8 @@
 import cli
 import io
 import printf
-import system
 import unicode
+import ./commands/loading { check_has_style, load, load_with_link_advice }
 import ./convert { convert }
 import ./missing { MissingList, Shortfall }
 import ./mistake { Mistake }
@@ -73,37 +73,6 @@ ReskinOptions is cli.Cli {
   tiles as "-t --tiles FILE", out as "-o --out DIR", style as "--style LABEL"
 }
 
-// The limits follow no link out of the `--out` folder, even to look at what it leads to. That tells
-// such a link from a file that's only unreadable, though not from one in an unreadable folder.
-fn is_out_of_reach(file: cli.File) -> Bool {
-  _ = io.stat(file.path()) catch e { return e.reason is :denied }
-  false
-}
-
-fn load<T: Owned>(file: cli.File, parse: fn(Str) -> T fails Mistake, has_out: Bool) -> T {
-  text = io.read_text(file.path()) catch e {
-    if not (has_out and e.reason is :denied and is_out_of_reach(file)) { fail e }
-    advice = "If a link in the --out folder leads to it, name the file by its real path"
-    fail Mistake { message: "{e.unquoted()}. {advice}" }
-  }
-
-  parse(text) catch mistake { fail mistake.in_file(file.text()) }
-}
-
-// Runs some work, reports any failure, and returns the exit code.
-fn attempt(work: fn() fails Mistake | io.Error) -> u8 {
-  work() catch failure {
-    message = match failure {
-      Mistake(mistake) => mistake.message
-      io.Error(error) => error.unquoted()
-    }
-
-    return io.report(1, "terrain: {system.unquoted_line(message)}")
-  }
-
-  0
-}
-
 fn output_name(map: cli.File) -> Text { saving.output_name(map.setting().path_text()) }
 
 fn reskin_name(map: cli.File, options: ReskinOptions) -> Text {
@@ -140,7 +109,7 @@ fn convert_file(tiles: Tileset, map: cli.File, options: ConvertOptions) -> Text 
 
   claim if succeeds { saving.save_map returned _ }
 
-  painted = convert(tiles, load(map, placed_file.parse, has_out: true))
+  painted = convert(tiles, load_with_link_advice(map, placed_file.parse))
   contents = painted_file.write(tiles, painted)
   saving.save_map(options.out.path(), output_name(map), contents, :converted, options.force)
   report.summary(painted)
@@ -160,11 +129,11 @@ fn convert_files(maps: [cli.File], options: ConvertOptions) {
   claim never uses Stdout except [io.write_stdout]
 
   check_names_differ(maps, output_name)
-  tiles = load(options.tiles, tileset_file.parse, has_out: true)
+  tiles = load_with_link_advice(options.tiles, tileset_file.parse)
   var failures = 0, lost_output: io.Error? = none
   for map in maps {
-    summary = convert_file(tiles, map, options) catch failure {
-      _ = attempt(() => fail failure)
+    summary = convert_file(tiles, map, options) catch mistake {
+      mistake.print()
       failures += 1
       continue
     }
@@ -181,19 +150,9 @@ fn convert_files(maps: [cli.File], options: ConvertOptions) {
 }
 
 fn show_file(map: cli.File, options: ReadOptions) {
-  var tiles = load(options.tiles, tileset_file.parse, has_out: false)
-  painted = load(map, text => painted_file.parse(edit tiles, text), has_out: false)
+  var tiles = load(options.tiles, tileset_file.parse)
+  painted = load(map, text => painted_file.parse(edit tiles, text))
   io.with_stdout(add => add(report.overview(tiles, painted)))
-}
-
-// Refuses a tileset that lacks the style that was asked for.
-fn load_season(file: cli.File, style: Str?, has_out: Bool) -> Tileset {
-  tiles = load(file, tileset_file.parse, has_out)
-  if style is some(label) and not tiles.labels.any((_, own) => own == label) {
-    fail Mistake { message: "no ground tile has the label \"{label}\"" }.in_file(file.text())
-  }
-
-  tiles
 }
 
 fn redraw_file(map: cli.File, options: RedrawOptions) {
@@ -211,8 +170,9 @@ fn redraw_file(map: cli.File, options: RedrawOptions) {
       and io.printed() == placed_file.write(placed).bytes
   }
 
-  var tiles = load_season(options.tiles, options.style, has_out: false)
-  painted = load(map, text => painted_file.parse(edit tiles, text), has_out: false)
+  var tiles = load(options.tiles, tileset_file.parse)
+  check_has_style(tiles, options.tiles, options.style)
+  painted = load(map, text => painted_file.parse(edit tiles, text))
   placed = painted.redraw(tiles, options.plain, options.style) catch NoTile(gap) {
     message = report.missing_tile(tiles, painted, gap.cell, options.plain)
     fail Mistake { message }.in_file(map.text())
@@ -240,7 +200,7 @@ fn reskin_file(edit tiles: Tileset, map: cli.File, options: ReskinOptions) -> Te
 
   claim if succeeds { saving.save_map returned _ }
 
-  painted = load(map, text => painted_file.parse(edit tiles, text), has_out: true)
+  painted = load_with_link_advice(map, text => painted_file.parse(edit tiles, text))
   placed = painted.redraw(tiles, options.plain, options.style) catch NoTile(_) {
     fail missing.survey(tiles, painted, options.plain)
   }
@@ -254,8 +214,8 @@ fn reskin_file(edit tiles: Tileset, map: cli.File, options: ReskinOptions) -> Te
 // is always listed.
 fn earlier_file(map: cli.File, options: ReskinOptions) -> Text? {
   name = reskin_name(map, options)
-  is_there = saving.has_file(options.out.path(), name) catch failure {
-    _ = attempt(() => fail failure)
+  is_there = saving.has_file(options.out.path(), name) catch e {
+    Mistake.from_io(e).print()
     return none
   }
 
@@ -273,7 +233,8 @@ fn reskin_files(maps: [cli.File], options: ReskinOptions) {
   claim never uses Stdout except [io.write_stdout]
 
   check_names_differ(maps, map => reskin_name(map, options))
-  var tiles = load_season(options.tiles, options.style, has_out: true)
+  var tiles = load_with_link_advice(options.tiles, tileset_file.parse)
+  check_has_style(tiles, options.tiles, options.style)
   var failures = 0, lost_output: io.Error? = none, list = MissingList()
   for map in maps {
     outcome = reskin_file(edit tiles, map, options) catch failure {
@@ -283,8 +244,8 @@ fn reskin_files(maps: [cli.File], options: ReskinOptions) {
           list.add(map.text(), shortfall)
           report.not_drawn(shortfall, earlier_file(map, options))
         }
-        other => {
-          _ = attempt(() => fail other)
+        Mistake(mistake) => {
+          mistake.print()
           continue
         }
       }
@@ -305,12 +266,25 @@ fn reskin_files(maps: [cli.File], options: ReskinOptions) {
   if lost_output is some(e) { fail e }
 }
 
-fn main() -> u8 {
-  command = cli.read<Command>("terrain") catch e { return cli.report(e) }
-  attempt(() => match command {
+fn run(command: Command) {
+  match command {
     :convert(maps, options) => convert_files(maps, options)
     :show(map, options) => show_file(map, options)
     :redraw(map, options) => redraw_file(map, options)
     :reskin(maps, options) => reskin_files(maps, options)
-  })
+  }
+}
+
+fn main() -> u8 {
+  command = cli.read<Command>("terrain") catch e { return cli.report(e) }
+  run(command) catch failure {
+    match failure {
+      Mistake(mistake) => mistake.print()
+      io.Error(error) => Mistake.from_io(error).print()
+    }
+
+    return 1
+  }
+
+  0
 }

@@ -79,7 +79,7 @@ pub fn save_map(folder: Path, name: Str, contents: [u8], kind: Kind, force: Bool
 
   claim if succeeds { io.update returned _ and replacement returned _ }
 
-  io.make_folders(folder)
+  io.make_folders(folder) catch e { fail Mistake.from_io(e) }
   path: Path = "{folder}/{name}"
   io.update(path, existing => {
     // This covers what `replacement` is given, and what's done with its answer.
@@ -89,7 +89,10 @@ pub fn save_map(folder: Path, name: Str, contents: [u8], kind: Kind, force: Bool
     }
 
     replacement(existing, contents, kind, force)
-  }) catch Mistake(mistake) {
-    fail mistake.in_file(path.display())
+  }) catch failure {
+    fail match failure {
+      Mistake(mistake) => mistake.in_file(path.display())
+      io.Error(error) => Mistake.from_io(error)
+    }
   }
 }
