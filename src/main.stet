@@ -1,8 +1,7 @@
 // The command line. This module reads the files and prints, and the others hold the rules.
 import cli
 import io
-import printf
-import unicode
+import ./commands/batch { Batch }
 import ./commands/loading { check_has_style, load, load_with_link_advice }
 import ./convert { convert }
 import ./missing { MissingList, Shortfall }
@@ -79,20 +78,6 @@ fn reskin_name(map: cli.File, options: ReskinOptions) -> Text {
   saving.reskin_name(map.setting().path_text(), options.tiles.setting().path_text())
 }
 
-// Many disks ignore case, and whether an accent is a character of its own.
-fn check_names_differ(maps: [cli.File], name_for: fn(cli.File) -> Text) {
-  var sources = Map<Text, Text>()
-  for map in maps {
-    name = name_for(map)
-    key = unicode.fold_full(unicode.nfd(name))
-    if sources.get(key) is some(other) {
-      fail Mistake { message: "{other} and {map.text()} would both be saved as {name}" }
-    }
-
-    sources[key] = map.text()
-  }
-}
-
 // Returns the map's summary.
 fn convert_file(tiles: Tileset, map: cli.File, options: ConvertOptions) -> Text {
   // What's saved is the conversion of the map that was read, and success means that it was saved.
@@ -128,25 +113,18 @@ fn convert_files(maps: [cli.File], options: ConvertOptions) {
   claim never uses Console except [io.write_stdout]
   claim never uses Stdout except [io.write_stdout]
 
-  check_names_differ(maps, output_name)
+  var batch = Batch(maps, output_name)
   tiles = load_with_link_advice(options.tiles, tileset_file.parse)
-  var failures = 0, lost_output: io.Error? = none
   for map in maps {
     summary = convert_file(tiles, map, options) catch mistake {
-      mistake.print()
-      failures += 1
+      batch.skip(mistake)
       continue
     }
 
-    name = printf.replace_control_chars(map.text())
-    io.write_stdout("{name}: {summary}\n") catch e { lost_output = e }
+    batch.print_outcome(map, summary)
   }
 
-  if failures > 0 {
-    fail Mistake { message: "{failures.with_noun("map wasn't", "maps weren't")} converted" }
-  }
-
-  if lost_output is some(e) { fail e }
+  batch.finish("converted")
 }
 
 fn show_file(map: cli.File, options: ReadOptions) {
@@ -232,38 +210,30 @@ fn reskin_files(maps: [cli.File], options: ReskinOptions) {
   claim never uses Console except [io.write_stdout]
   claim never uses Stdout except [io.write_stdout]
 
-  check_names_differ(maps, map => reskin_name(map, options))
+  var batch = Batch(maps, map => reskin_name(map, options))
   var tiles = load_with_link_advice(options.tiles, tileset_file.parse)
   check_has_style(tiles, options.tiles, options.style)
-  var failures = 0, lost_output: io.Error? = none, list = MissingList()
+  var list = MissingList()
   for map in maps {
     outcome = reskin_file(edit tiles, map, options) catch failure {
-      failures += 1
       match failure {
         Shortfall(shortfall) => {
+          batch.count_failure()
           list.add(map.text(), shortfall)
           report.not_drawn(shortfall, earlier_file(map, options))
         }
         Mistake(mistake) => {
-          mistake.print()
+          batch.skip(mistake)
           continue
         }
       }
     }
 
-    name = printf.replace_control_chars(map.text())
-    io.write_stdout("{name}: {outcome}\n") catch e { lost_output = e }
+    batch.print_outcome(map, outcome)
   }
 
-  if not list.needs.is_empty() {
-    io.write_stdout("\n{report.missing_tiles(list)}") catch e { lost_output = e }
-  }
-
-  if failures > 0 {
-    fail Mistake { message: "{failures.with_noun("map wasn't", "maps weren't")} saved" }
-  }
-
-  if lost_output is some(e) { fail e }
+  if not list.needs.is_empty() { batch.print("\n{report.missing_tiles(list)}") }
+  batch.finish("saved")
 }
 
 fn run(command: Command) {
