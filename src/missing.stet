@@ -42,6 +42,23 @@ pub fn wanted_ground(
   if kept.reason is :variant { :numbered(look.corners, kept.tile) } else { :any_with(look.corners) }
 }
 
+// The tiles for want of which a cell can't be drawn. `lowest` is its ground if that's missing, and
+// otherwise its decoration. `above` is a decoration that stands on missing ground.
+pub data Lack { lowest: MissingTile, above: MissingTile? = none }
+
+// The cell must be one that can't be drawn.
+pub fn lack_at(tiles: Tileset, painted: PaintedMap, cell: Point, plain: Bool) -> Lack {
+  decoration = painted.decorations.get(cell)
+  if painted.ground_at(tiles, cell, plain) is some(ground) {
+    name = decoration else panic("bare ground can always be drawn")
+    return Lack { lowest: :decoration(name, ground) }
+  }
+
+  wanted = wanted_ground(tiles, painted, cell, plain)
+  name = decoration else return Lack { lowest: :ground(wanted) }
+  Lack { above: :decoration_on_missing(name, wanted), lowest: :ground(wanted) }
+}
+
 // This also means that no cell is there twice.
 spec fn is_in_reading_order(cells: [Point]) -> Bool {
   every j in 0..cells.size {
@@ -137,34 +154,25 @@ pub fn survey(tiles: Tileset, painted: PaintedMap, plain: Bool) -> Shortfall {
       )
     }
 
-    decoration = painted.decorations.get(cell)
-    if painted.ground_at(tiles, cell, plain) is some(ground) {
-      name = decoration else panic("bare ground can always be drawn")
-      count(edit tallies, :decoration(name, ground), cell)
-    } else {
-      wanted = wanted_ground(tiles, painted, cell, plain)
-      if decoration is some(name) {
-        count(edit tallies, :decoration_on_missing(name, wanted), cell)
-      }
-
-      count(edit tallies, :ground(wanted), cell)
-    }
+    Lack { lowest, above } = lack_at(tiles, painted, cell, plain)
+    if take above is some(tile) { count(edit tallies, tile, cell) }
+    count(edit tallies, lowest, cell)
   }
 
   Shortfall { cells: cells.size, tallies }
 }
 
-// A tile's tallies, added up over the maps that lack it.
-pub data Need { cells: Int, maps: Int, first: Point, first_map: Text }
+// A tile's tallies, added up over the maps that lack it. `tally.first` is a cell of `first_map`.
+pub data Need { tally: Tally, maps: Int, first_map: Text }
 
 // Whether a map's tally has been added to a need. The first map to lack a tile stays first.
 spec fn adds_up(before: Need?, tally: Tally?, map: Str, after: Need?) -> Bool {
   added = tally else return after == before
   total = after else return false
-  earlier = before else Need { cells: 0, maps: 0, first: added.first, first_map: map }
-  total.cells == earlier.cells + added.cells
+  earlier = before else Need { tally: Tally { ..added, cells: 0 }, maps: 0, first_map: map }
+  total.tally.cells == earlier.tally.cells + added.cells
     and total.maps == earlier.maps + 1
-    and total.first == earlier.first
+    and total.tally.first == earlier.tally.first
     and total.first_map == earlier.first_map
 }
 
@@ -178,9 +186,13 @@ pub fn MissingList.add(edit self, map: Str, shortfall: Shortfall) {
   }
 
   for tile, tally in shortfall.tallies {
-    edit need =
-      @needs.get_or_insert(tile, Need { cells: 0, maps: 0, first: tally.first, first_map: map })
-    need.cells += tally.cells
+    edit need = @needs.get_or_insert(tile, Need {
+      tally: Tally { ..tally, cells: 0 },
+      maps: 0,
+      first_map: map,
+    })
+
+    need.tally.cells += tally.cells
     need.maps += 1
   }
 }

@@ -1,7 +1,7 @@
 // Describes a converted map for the person who has to tidy it up.
 import printf
 import ./grid { Point, Tally }
-import ./missing { MissingList, MissingTile, Shortfall, WantedGround, wanted_ground }
+import ./missing { MissingList, MissingTile, Shortfall, WantedGround, lack_at, wanted_ground }
 import ./painted { Override, PaintedMap, Reason }
 import ./tileset { CornerNames, Corners, Tile, Tileset }
 
@@ -21,14 +21,6 @@ fn spelled(names: CornerNames) -> Text { printf.replace_control_chars(names.join
 
 fn corner_names(tiles: Tileset, corners: Corners) -> Text { spelled(tiles.names_of(corners)) }
 
-fn difference(tiles: Tileset, painted: PaintedMap, tile: Tile) -> Text {
-  if painted.kept_grounds.get(tile) is some(original) and tiles.grounds.get(tile) is some(corners) {
-    return "was \"{spelled(original.corners)}\", but is \"{corner_names(tiles, corners)}\""
-  }
-
-  "isn't ground"
-}
-
 fn ground_name(wanted: WantedGround) -> Text {
   match wanted {
     :any_with(corners) => "ground {corners.join(" ")}"
@@ -39,29 +31,37 @@ fn ground_name(wanted: WantedGround) -> Text {
 }
 
 fn tile_name(tile: MissingTile) -> Text {
-  printf.replace_control_chars(match tile {
+  match tile {
     :ground(wanted) => ground_name(wanted)
     :decoration(name, ground) => "decoration {name} on {ground}"
     :decoration_on_missing(name, wanted) => "decoration {name} on {ground_name(wanted)}"
-  })
+  }
 }
 
-// Says which tile an artist would have to add for a cell to be drawn.
-pub fn missing_tile(tiles: Tileset, painted: PaintedMap, cell: Point, plain: Bool) -> Text {
-  ground = painted.ground_at(tiles, cell, plain)
-  if painted.overrides.get(cell) is some(kept)
-      and ground is none
+fn printable_name(tile: MissingTile) -> Text { printf.replace_control_chars(tile_name(tile)) }
+
+// Words that say what an override's number stands for in this tileset, to follow "which".
+fn what_number_became(tiles: Tileset, painted: PaintedMap, tile: Tile) -> Text {
+  if painted.kept_grounds.get(tile) is some(original) and tiles.grounds.get(tile) is some(corners) {
+    return "was \"{spelled(original.corners)}\", but is \"{corner_names(tiles, corners)}\""
+  }
+
+  "isn't ground"
+}
+
+// Says why `redraw` can't draw a cell.
+pub fn explain_gap(tiles: Tileset, painted: PaintedMap, cell: Point, plain: Bool) -> Text {
+  tile = lack_at(tiles, painted, cell, plain).lowest
+  if tile is :ground(_)
+      and painted.overrides.get(cell) is some(kept)
       and painted.kept_grounds.get(kept.tile)?.label is none {
-    fault = difference(tiles, painted, kept.tile)
-    return "cell {cell} keeps tile {kept.tile}, which {fault} in this tileset"
+    change = what_number_became(tiles, painted, kept.tile)
+    return "cell {cell} keeps tile {kept.tile}, which {change} in this tileset"
   }
 
-  if ground is some(tile) and painted.decorations.get(cell) is some(name) {
-    return "cell {cell} needs a tile for \"decoration {name} on {tile}\""
-  }
-
-  wanted = wanted_ground(tiles, painted, cell, plain)
-  "cell {cell} needs a tile for \"{tile_name(:ground(wanted))}\""
+  // A control character in a decoration's name is left for `Mistake.print` to escape.
+  name = if tile is :ground(_) { printable_name(tile) } else { tile_name(tile) }
+  "cell {cell} needs a tile for \"{name}\""
 }
 
 pub fn saved_as(name: Str, plain_cells: Int, unchecked: Tally?) -> Text {
@@ -81,14 +81,14 @@ pub fn not_drawn(shortfall: Shortfall, earlier_file: Str?) -> Text {
 }
 
 // A line for each tile, with the one that most cells lack first.
-pub fn missing_tiles(list: MissingList) -> Text {
-  var rows = list.needs.map((tile, need) => (tile_name(tile), need))
-  rows.sort_by(row => (-row.1.cells, row.0[..]))
+pub fn missing_list(list: MissingList) -> Text {
+  var rows = list.needs.map((tile, need) => (printable_name(tile), need))
+  rows.sort_by(row => (-row.1.tally.cells, row.0[..]))
   var text = ""
   for (name, need) in rows {
-    counts = "{need.cells.with_noun("cell")} in {need.maps.with_noun("map")}"
+    counts = "{need.tally.cells.with_noun("cell")} in {need.maps.with_noun("map")}"
     map = printf.replace_control_chars(need.first_map)
-    text.add("{name}: {counts}, first at {need.first} in {map}\n")
+    text.add("{name}: {counts}, first at {need.tally.first} in {map}\n")
   }
 
   text
@@ -111,7 +111,7 @@ fn mark_at(painted: PaintedMap, cell: Point) -> Str {
 fn describe_override(tiles: Tileset, painted: PaintedMap, cell: Point, kept: Override) -> Text {
   ground = match painted.follow(tiles, kept) {
     some(tile) => "tile {tile}"
-    none => "{tile_name(:ground(wanted_ground(tiles, painted, cell, plain: false)))} (missing)"
+    none => "{printable_name(:ground(wanted_ground(tiles, painted, cell, plain: false)))} (missing)"
   }
 
   instead = match painted.automatic_ground(tiles, cell) {

@@ -16,7 +16,7 @@ test "large counts in a reskin's report have commas too" {
   list.add("a\nb", shortfall)
   expect not_drawn(shortfall, "a\nb")
     == "1,200 cells can't be drawn, and a\u{fffd}b is left as it was"
-  expect missing_tiles(list)
+  expect missing_list(list)
     == "ground grass grass grass grass: 1,200 cells in 1 map, first at (1000, 0) in a\u{fffd}b\n"
   expect saved_as("a\nb", 1200, Tally { cells: 3400, first: Point { x: 1000, y: 0 } })
     == "saved as a\u{fffd}b, 1,200 drawn plain, 3,400 unchecked, first at (1000, 0)"

@@ -36,7 +36,7 @@ pub fn redraw_file(map: cli.File, options: RedrawOptions) {
   check_has_style(tiles, options.tiles, options.style)
   painted = load(map, text => painted_file.parse(edit tiles, text))
   placed = painted.redraw(tiles, options.plain, options.style) catch NoTile(gap) {
-    message = report.missing_tile(tiles, painted, gap.cell, options.plain)
+    message = report.explain_gap(tiles, painted, gap.cell, options.plain)
     fail Mistake { message }.in_file(map.text())
   }
 

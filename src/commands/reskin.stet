@@ -104,6 +104,6 @@ pub fn reskin_files(maps: [cli.File], options: ReskinOptions) {
     batch.print_outcome(map, outcome)
   }
 
-  if not list.needs.is_empty() { batch.print("\n{report.missing_tiles(list)}") }
+  if not list.needs.is_empty() { batch.print("\n{report.missing_list(list)}") }
   batch.finish("saved")
 }
