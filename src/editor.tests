@@ -145,7 +145,7 @@ pub fn EditorMap.reskin(self, season: World, plain: Bool, style: Str?) -> List<L
 // The lines in which `show` explains the overrides.
 pub fn EditorMap.override_lines(self, season: World) -> List<Text> {
   @overrides.map(kept => {
-    ground = match @ground_in(season, kept.x, kept.y, false) {
+    ground = match @ground_in(season, kept.x, kept.y, plain: false) {
       :own(tile) | :plain(tile) => "tile {tile}"
       :missing(name) => "{name} (missing)"
     }

@@ -114,30 +114,28 @@ fn PaintedMap.resists_style(self, cell: Point, plain: Bool) -> Bool {
   not plain and @kept_grounds.get(kept.tile) is some(look) and look.label is not none
 }
 
+// How a map is to be drawn. With `plain`, an override whose own tile is missing gets a stand-in.
+// `style` is the label of the ground tiles to prefer.
+pub data DrawOptions { plain: Bool = false, style: Text? = none }
+
 // The tile that a cell shows in a style, or its usual one if the style has none for it.
-pub fn PaintedMap.styled_tile_at(
-  self,
-  tiles: Tileset,
-  cell: Point,
-  plain: Bool,
-  style: Str?,
-) -> Tile? {
+pub fn PaintedMap.styled_tile_at(self, tiles: Tileset, cell: Point, options: DrawOptions) -> Tile? {
   require @has(cell)
   claim never panics
-  claim if style is none { result == @tile_at(tiles, cell, plain) }
+  claim if options.style is none { result == @tile_at(tiles, cell, options.plain) }
 
   // A style never changes whether a cell can be drawn, nor its corners or its decoration.
-  claim (result is none) == (@tile_at(tiles, cell, plain) is none)
-  claim if @tile_at(tiles, cell, plain) is some(usual) and result is some(drawn) {
+  claim (result is none) == (@tile_at(tiles, cell, options.plain) is none)
+  claim if @tile_at(tiles, cell, options.plain) is some(usual) and result is some(drawn) {
     promises.are_alike(tiles, usual, drawn)
-      and if style is some(label) {
-        promises.follows_style(tiles, self, cell, plain, label, usual, drawn)
+      and if options.style is some(label) {
+        promises.follows_style(tiles, self, cell, options.plain, label, usual, drawn)
       }
   }
 
-  usual = try @tile_at(tiles, cell, plain)
-  label = style else return usual
-  if @resists_style(cell, plain) { usual } else { tiles.in_style(usual, label) else usual }
+  usual = try @tile_at(tiles, cell, options.plain)
+  label = options.style else return usual
+  if @resists_style(cell, options.plain) { usual } else { tiles.in_style(usual, label) else usual }
 }
 
 pub data NoTile { cell: Point }
@@ -145,34 +143,31 @@ pub data NoTile { cell: Point }
 pub fn PaintedMap.redraw(
   self,
   tiles: Tileset,
-  plain: Bool = false,
-  style: Str? = none,
+  options: DrawOptions = DrawOptions {},
 ) -> Grid<Tile> {
   claim if fails {
-    any cell: Point { @has(cell) and @tile_at(tiles, cell, plain) is none }
+    any cell: Point { @has(cell) and @tile_at(tiles, cell, options.plain) is none }
   }
 
   claim if succeeds { draws_only_own_tiles(tiles, self, result) }
   claim if succeeds { result.width == @width() and result.height == @height() }
   claim if succeeds {
     every cell: Point {
-      if @has(cell) {
-        @styled_tile_at(tiles, cell, plain, style) == result.at(cell)
-      }
+      if @has(cell) { @styled_tile_at(tiles, cell, options) == result.at(cell) }
     }
   }
 
   var placed = grid.filled_by(@width(), @height(), _ => 0)
   for y in 0..@height() {
     for x in 0..@width() {
-      invariant is_drawn_up_to(tiles, self, plain, style, placed, x, y)
+      invariant is_drawn_up_to(tiles, self, options, placed, x, y)
 
       cell = Point { x, y }
-      placed.set(cell, @styled_tile_at(tiles, cell, plain, style) else fail NoTile { cell })
+      placed.set(cell, @styled_tile_at(tiles, cell, options) else fail NoTile { cell })
     }
   }
 
-  proof drawing_has_own_tiles(tiles, self, plain, style, placed)
+  proof drawing_has_own_tiles(tiles, self, options, placed)
   placed
 }
 
@@ -180,15 +175,14 @@ pub fn PaintedMap.redraw(
 spec fn is_drawn_up_to(
   tiles: Tileset,
   painted: PaintedMap,
-  plain: Bool,
-  style: Str?,
+  options: DrawOptions,
   drawn: Grid<Tile>,
   x: Int,
   y: Int,
 ) -> Bool {
   drawn.width == painted.width() and drawn.height == painted.height() and every cell: Point {
     if painted.has(cell) and (cell.y < y or (cell.y == y and cell.x < x)) {
-      painted.styled_tile_at(tiles, cell, plain, style) == drawn.at(cell)
+      painted.styled_tile_at(tiles, cell, options) == drawn.at(cell)
     }
   }
 }
@@ -196,14 +190,13 @@ spec fn is_drawn_up_to(
 proof fn drawing_has_own_tiles(
   tiles: Tileset,
   painted: PaintedMap,
-  plain: Bool,
-  style: Str?,
+  options: DrawOptions,
   drawn: Grid<Tile>,
 ) {
   require drawn.width == painted.width() and drawn.height == painted.height()
   require every cell: Point {
     if painted.has(cell) {
-      painted.styled_tile_at(tiles, cell, plain, style) == drawn.at(cell)
+      painted.styled_tile_at(tiles, cell, options) == drawn.at(cell)
     }
   }
 

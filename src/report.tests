@@ -11,7 +11,8 @@ test "large counts are all written the same way" {
 
 test "large counts in a reskin's report have commas too" {
   bare = tileset_file.parse("terrains grass")
-  shortfall = survey(bare, convert(summer(), map_of("-1,".repeat(1000) + "0,".repeat(1200))), false)
+  shortfall =
+    survey(bare, convert(summer(), map_of("-1,".repeat(1000) + "0,".repeat(1200))), plain: false)
   var list = MissingList()
   list.add("a\nb", shortfall)
   expect not_drawn(shortfall, "a\nb")

@@ -3,7 +3,7 @@ part proofs/round_trip
 
 import ./convert { convert }
 import ./grid { Grid, Point }
-import ./painted { PaintedMap }
+import ./painted { DrawOptions, PaintedMap }
 import ./painted_file
 import ./placed_file { plain_csv }
 import ./promises
@@ -45,22 +45,21 @@ pub fn convert_and_reskin(
   own: Tileset,
   placed: Grid<Tile>,
   season: Tileset,
-  plain: Bool,
-  style: Str? = none,
+  options: DrawOptions,
 ) -> Grid<Tile> {
   claim if succeeds {
     promises.keeps_overridden_corners(own, placed, convert(own, placed), season, result)
   }
 
-  claim if succeeds and not plain {
+  claim if succeeds and not options.plain {
     promises.keeps_overridden_labels(own, placed, convert(own, placed), season, result)
   }
 
   painted = convert(own, placed)
   var tiles = season
   restored = painted_file.parse(edit tiles, painted_file.write(own, painted))
-  drawn = restored.redraw(tiles, plain, style)
-  proof overrides_keep_corners(own, placed, painted, tiles, restored, plain, style, drawn)
+  drawn = restored.redraw(tiles, options)
+  proof overrides_keep_corners(own, placed, painted, tiles, restored, options, drawn)
   drawn
 }
 

@@ -117,7 +117,7 @@ test "a reskin follows each override, or names the first gap" (recipe: Recipe, s
   own = tileset_file.parse(summer.tileset_text())
   season = tileset_file.parse(winter.tileset_text())
   placed = placed_file.parse(summer.csv())
-  drawn = convert_and_reskin(own, placed, season, plain, style) catch NoTile(gap) {
+  drawn = convert_and_reskin(own, placed, season, DrawOptions { plain, style }) catch NoTile(gap) {
     expect gap.cell == first_gap(expected)
     return
   }
@@ -131,5 +131,5 @@ test "a map comes back as it was if its tileset has gained labels since" (recipe
   own = tileset_file.parse(World { ..labelled, grounds }.tileset_text())
   placed = placed_file.parse(labelled.csv())
   season = tileset_file.parse(labelled.tileset_text())
-  expect convert_and_reskin(own, placed, season, each(false, true)) == placed
+  expect convert_and_reskin(own, placed, season, DrawOptions { plain: each(false, true) }) == placed
 }

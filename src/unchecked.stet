@@ -37,7 +37,9 @@ pub fn tally(tiles: Tileset, painted: PaintedMap) -> Tally? {
 
   // A level with no warning has only the season's own tiles, and empty cells.
   claim every cell: Point {
-    if result is none and painted.has(cell) and painted.tile_at(tiles, cell, true) is some(tile) {
+    if result is none
+        and painted.has(cell)
+        and painted.tile_at(tiles, cell, plain: true) is some(tile) {
       tiles.describes(tile) or painted.overrides.get(cell)?.reason is some(:empty)
     }
   }

@@ -2,7 +2,7 @@
 import cli
 import io
 import ../mistake { Mistake }
-import ../painted { NoTile, PaintedMap }
+import ../painted { DrawOptions, NoTile, PaintedMap }
 import ../painted_file
 import ../placed_file
 import ../report
@@ -17,6 +17,8 @@ pub data RedrawOptions {
 
 pub RedrawOptions is cli.Cli { tiles as "-t --tiles FILE", style as "--style LABEL" }
 
+fn RedrawOptions.for_drawing(self) -> DrawOptions { DrawOptions { plain: @plain, style: @style } }
+
 pub fn redraw_file(map: cli.File, options: RedrawOptions) {
   // What's printed is the drawing of the map that was read.
   claim if succeeds {
@@ -24,18 +26,18 @@ pub fn redraw_file(map: cli.File, options: RedrawOptions) {
       and identical(path, map.path())
       and last painted_file.parse(tiles, parsed) returned painted
       and parsed == text
-      and last PaintedMap.redraw(drawn, used, plain, style) returned placed
+      and last PaintedMap.redraw(drawn, used, how) returned placed
       and identical(drawn, painted)
       and identical(used, tiles)
-      and plain == options.plain
-      and style == options.style
+      and how.plain == options.plain
+      and how.style == options.style
       and io.printed() == placed_file.write(placed).bytes
   }
 
   var tiles = load(options.tiles, tileset_file.parse)
   check_has_style(tiles, options.tiles, options.style)
   painted = load(map, text => painted_file.parse(edit tiles, text))
-  placed = painted.redraw(tiles, options.plain, options.style) catch NoTile(gap) {
+  placed = painted.redraw(tiles, options.for_drawing()) catch NoTile(gap) {
     message = report.explain_gap(tiles, painted, gap.cell, options.plain)
     fail Mistake { message }.in_file(map.text())
   }

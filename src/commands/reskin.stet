@@ -4,7 +4,7 @@ import cli
 import io
 import ../missing { MissingList, Shortfall }
 import ../mistake { Mistake }
-import ../painted { NoTile, PaintedMap }
+import ../painted { DrawOptions, NoTile, PaintedMap }
 import ../painted_file
 import ../placed_file
 import ../report
@@ -27,6 +27,8 @@ pub ReskinOptions is cli.Cli {
   tiles as "-t --tiles FILE", out as "-o --out DIR", style as "--style LABEL"
 }
 
+fn ReskinOptions.for_drawing(self) -> DrawOptions { DrawOptions { plain: @plain, style: @style } }
+
 fn reskin_name(map: cli.File, options: ReskinOptions) -> Text {
   saving.reskin_name(map.setting().path_text(), options.tiles.setting().path_text())
 }
@@ -40,18 +42,18 @@ fn reskin_file(edit tiles: Tileset, map: cli.File, options: ReskinOptions) -> Te
       and last painted_file.parse(read_with, parsed) returned painted
       and read_with.extends(old tiles)
       and parsed == text
-      and last PaintedMap.redraw(drawn, used, plain, style) returned placed
+      and last PaintedMap.redraw(drawn, used, how) returned placed
       and identical(drawn, painted)
       and identical(used, read_with)
-      and plain == options.plain
-      and style == options.style
+      and how.plain == options.plain
+      and how.style == options.style
       and contents == placed_file.plain_csv(placed.rows)
   }
 
   claim if succeeds { saving.save_map returned _ }
 
   painted = load_with_link_advice(map, text => painted_file.parse(edit tiles, text))
-  placed = painted.redraw(tiles, options.plain, options.style) catch NoTile(_) {
+  placed = painted.redraw(tiles, options.for_drawing()) catch NoTile(_) {
     fail missing.survey(tiles, painted, options.plain)
   }
 

@@ -8,8 +8,7 @@ proof fn overrides_keep_corners(
   painted: PaintedMap,
   season: Tileset,
   restored: PaintedMap,
-  plain: Bool,
-  style: Str?,
+  options: DrawOptions,
   drawn: Grid<Tile>,
 ) {
   require promises.redraws_as_original(own, placed, painted)
@@ -20,12 +19,12 @@ proof fn overrides_keep_corners(
   require drawn.width == restored.width() and drawn.height == restored.height()
   require every cell: Point {
     if restored.has(cell) {
-      restored.styled_tile_at(season, cell, plain, style) == drawn.at(cell)
+      restored.styled_tile_at(season, cell, options) == drawn.at(cell)
     }
   }
 
   claim promises.keeps_overridden_corners(own, placed, painted, season, drawn)
-  claim plain or promises.keeps_overridden_labels(own, placed, painted, season, drawn)
+  claim options.plain or promises.keeps_overridden_labels(own, placed, painted, season, drawn)
 
   prove every cell: Point {
     if placed.has(cell)
@@ -36,12 +35,12 @@ proof fn overrides_keep_corners(
           season,
           drawn.at(cell),
           own.names_of(corners),
-          if plain { none } else { own.described_label(placed.at(cell)) },
+          if options.plain { none } else { own.described_label(placed.at(cell)) },
         )
     }
   } by {
     look_was_saved(own, placed, painted, cell)
-    saved_look_is_drawn(season, restored, plain, cell)
+    saved_look_is_drawn(season, restored, options.plain, cell)
   }
 }
 
@@ -69,7 +68,7 @@ proof fn look_was_saved(own: Tileset, placed: Grid<Tile>, painted: PaintedMap, c
 
   if painted.overrides.get(cell) is some(kept)
       and own.described_corners(placed.at(cell)) is some(corners) {
-    ground = painted.ground_at(own, cell, false)
+    ground = painted.ground_at(own, cell, plain: false)
     prove ground is none or ground == kept.tile
     prove painted.tile_over(own, cell, ground) == placed.at(cell)
     prove own.ground_of(placed.at(cell)) == kept.tile
@@ -101,5 +100,5 @@ proof fn equal_maps_draw_alike(tiles: Tileset, a: PaintedMap, b: PaintedMap, cel
 
   prove a.corners_at(cell) == b.corners_at(cell)
   prove if a.overrides.get(cell) is some(kept) { a.follow(tiles, kept) == b.follow(tiles, kept) }
-  prove a.ground_at(tiles, cell, false) == b.ground_at(tiles, cell, false)
+  prove a.ground_at(tiles, cell, plain: false) == b.ground_at(tiles, cell, plain: false)
 }
