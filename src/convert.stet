@@ -22,16 +22,15 @@ fn override_for(tiles: Tileset, tile: Tile, corners: Corners) -> Override? {
   Override { tile: ground, reason: reason_for(tiles, ground, corners) }
 }
 
-// Whether the layers hold what the cells before (x, y) need, in reading order, and nothing else.
+// Whether the layers hold what the cells before `next` need, in reading order, and nothing else.
 spec fn is_converted_up_to(
   tiles: Tileset,
   placed: Grid<Tile>,
   painted: PaintedMap,
-  x: Int,
-  y: Int,
+  next: Point,
 ) -> Bool {
   every cell: Point {
-    if placed.has(cell) and (cell.y < y or (cell.y == y and cell.x < x)) {
+    if placed.has(cell) and cell.is_before(next) {
       tile = placed.at(cell)
       painted.has(cell)
         and painted.decorations.get(cell) == tiles.decorations.get(tile)?.name
@@ -57,11 +56,11 @@ pub fn convert(tiles: Tileset, placed: Grid<Tile>) -> PaintedMap {
 
   var painted = PaintedMap { terrain: infer_terrain(tiles, placed) }
   for y in 0..placed.height {
-    invariant is_converted_up_to(tiles, placed, painted, 0, y)
+    invariant is_converted_up_to(tiles, placed, painted, Point { x: 0, y })
     invariant promises.records_kept_grounds(tiles, painted)
 
     for x in 0..placed.width {
-      invariant is_converted_up_to(tiles, placed, painted, x, y)
+      invariant is_converted_up_to(tiles, placed, painted, Point { x, y })
       invariant promises.records_kept_grounds(tiles, painted)
 
       cell = Point { x, y }

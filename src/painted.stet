@@ -100,11 +100,15 @@ pub fn PaintedMap.tile_at(self, tiles: Tileset, cell: Point, plain: Bool = false
   @tile_over(tiles, cell, @ground_at(tiles, cell, plain))
 }
 
+// Whether a cell's ground can be seen, because no decoration fills the cell in this tileset.
+pub fn PaintedMap.shows_ground(self, tiles: Tileset, cell: Point) -> Bool {
+  name = @decorations.get(cell) else return true
+  not tiles.fills_cell(name)
+}
+
 // How many cells can only be drawn by a stand-in. One that its decoration fills needs none.
 pub fn PaintedMap.count_plain(self, tiles: Tileset) -> Size {
-  @overrides.count((cell, kept) => {
-    @follow(tiles, kept) is none and @tile_over(tiles, cell, none) is none
-  })
+  @overrides.count((cell, kept) => @follow(tiles, kept) is none and @shows_ground(tiles, cell))
 }
 
 // Whether `--style` has to leave a cell alone. Only `--plain` lets an override lose its label.
@@ -160,7 +164,7 @@ pub fn PaintedMap.redraw(
   var placed = grid.filled_by(@width(), @height(), _ => 0)
   for y in 0..@height() {
     for x in 0..@width() {
-      invariant is_drawn_up_to(tiles, self, options, placed, x, y)
+      invariant is_drawn_up_to(tiles, self, options, placed, Point { x, y })
 
       cell = Point { x, y }
       placed.set(cell, @styled_tile_at(tiles, cell, options) else fail NoTile { cell })
@@ -171,17 +175,16 @@ pub fn PaintedMap.redraw(
   placed
 }
 
-// Whether the cells before (x, y), in reading order, have their tiles.
+// Whether the cells before `next`, in reading order, have their tiles.
 spec fn is_drawn_up_to(
   tiles: Tileset,
   painted: PaintedMap,
   options: DrawOptions,
   drawn: Grid<Tile>,
-  x: Int,
-  y: Int,
+  next: Point,
 ) -> Bool {
   drawn.width == painted.width() and drawn.height == painted.height() and every cell: Point {
-    if painted.has(cell) and (cell.y < y or (cell.y == y and cell.x < x)) {
+    if painted.has(cell) and cell.is_before(next) {
       painted.styled_tile_at(tiles, cell, options) == drawn.at(cell)
     }
   }

@@ -265,6 +265,9 @@ pub fn Tileset.labelled(self, corners: Corners, label: Str) -> Tile? {
   @by_label.get((corners, label))
 }
 
+// Whether this decoration has one tile, which fills its cell.
+pub fn Tileset.fills_cell(self, name: Str) -> Bool { @artwork.get(name) is some(:fills_cell(_)) }
+
 // The tile that shows a decoration over this ground, if there is one.
 pub fn Tileset.decorate(self, ground: Tile?, name: Str) -> Tile? {
   claim every tile: Tile { (result == tile) == @shows(tile, name, ground) }

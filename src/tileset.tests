@@ -48,6 +48,8 @@ test "a decoration needs a tile for its ground, unless it fills the cell" {
   expect meadow().decorate(7, "reeds") is none
   expect meadow().decorate(7, "house") == 50
   expect meadow().decorate(none, "house") == 50
+  expect meadow().fills_cell("house")
+  expect not meadow().fills_cell(each("reeds", "well"))
 }
 
 test "tiles that couldn't be told apart are refused" {

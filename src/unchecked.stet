@@ -45,7 +45,7 @@ pub fn tally(tiles: Tileset, painted: PaintedMap) -> Tally? {
   }
 
   cells = painted.overrides.filter_map((cell, kept) => {
-    is_shown = has_unknown_look(painted, kept) and painted.tile_over(tiles, cell, none) is none
+    is_shown = has_unknown_look(painted, kept) and painted.shows_ground(tiles, cell)
     if is_shown { some(cell) } else { none }
   })
 
