@@ -30,12 +30,14 @@ pub fn wanted_ground(
   cell: Point,
   plain: Bool,
 ) -> WantedGround {
+  proved require painted.is_numbered_for(tiles)
+
   // Nobody is asked for ground that the tileset already has.
   claim if painted.has(cell) and painted.ground_at(tiles, cell, plain) is none {
     every tile: Tile { not is_as_wanted(tiles, tile, result) }
   }
 
-  kept = painted.overrides.get(cell) else return :any_with(tiles.names_of(painted.corners_at(cell)))
+  kept = painted.overrides.get(cell) else return :any_with(painted.corner_names_at(tiles, cell))
   look = painted.kept_grounds.get(kept.tile) else return :number_only(kept.tile)
   if plain { return :any_with(look.corners) }
   if look.label is some(label) { return :labelled(look.corners, label) }
@@ -48,6 +50,8 @@ pub data Lack { lowest: MissingTile, above: MissingTile? = none }
 
 // The cell must be one that can't be drawn.
 pub fn lack_at(tiles: Tileset, painted: PaintedMap, cell: Point, plain: Bool) -> Lack {
+  proved require painted.is_numbered_for(tiles)
+
   decoration = painted.decorations.get(cell)
   if painted.ground_at(tiles, cell, plain) is some(ground) {
     name = decoration else panic("bare ground can always be drawn")
@@ -136,6 +140,7 @@ fn count(edit tallies: Map<MissingTile, Tally>, take tile: MissingTile, cell: Po
 }
 
 pub fn survey(tiles: Tileset, painted: PaintedMap, plain: Bool) -> Shortfall {
+  proved require painted.is_numbered_for(tiles)
   claim result.cells == gaps(tiles, painted, plain).size
   claim every tile: MissingTile {
     is_tally_of(

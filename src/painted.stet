@@ -2,7 +2,7 @@
 import json { Json }
 import ./grid { Grid, Point }
 import ./promises { draws_only_own_tiles, editors_choice }
-import ./tileset { Corners, Look, Terrain, Tile, Tileset }
+import ./tileset { CornerNames, Corners, Look, Terrain, Tile, Tileset }
 
 // Why a cell needs an override.
 pub type Reason =
@@ -17,10 +17,13 @@ pub Reason is Json
 pub data Override { tile: Tile, reason: Reason }
 
 // `terrain` has a value for each corner, so it's one wider and one higher than the map.
+// `unlisted_terrains` names the map's terrains that the tileset it was read with lacks. They're
+// numbered on from the tileset's own, so no tile has them, and their tiles are just missing.
 // `kept_grounds` has the corners and labels that the overrides' ground tiles had when the map was
 // converted. It's empty for a map that was saved before those were recorded.
 pub data PaintedMap {
   terrain: Grid<Terrain>,
+  unlisted_terrains: List<Text> = [],
   decorations: Map<Point, Text> = Map(),
   overrides: Map<Point, Override> = Map(),
   kept_grounds: Map<Tile, Look> = Map(),
@@ -40,6 +43,26 @@ pub fn PaintedMap.corners_at(self, cell: Point) -> Corners {
     bottom_left: @terrain.at(cell.moved(0, 1)),
     bottom_right: @terrain.at(cell.moved(1, 1)),
   }
+}
+
+// Whether the terrains that this map has as unlisted are ones that the tileset really lacks.
+pub spec fn PaintedMap.is_numbered_for(self, tiles: Tileset) -> Bool {
+  every name in @unlisted_terrains { not tiles.terrains.has(name) }
+}
+
+fn PaintedMap.terrain_name(self, tiles: Tileset, terrain: Terrain) -> Text {
+  listed = tiles.terrains.size
+  if terrain < listed { tiles.terrains[terrain] } else { @unlisted_terrains[terrain - listed] }
+}
+
+pub fn PaintedMap.corner_names_at(self, tiles: Tileset, cell: Point) -> CornerNames {
+  corners = @corners_at(cell)
+  [
+    @terrain_name(tiles, corners.top_left),
+    @terrain_name(tiles, corners.top_right),
+    @terrain_name(tiles, corners.bottom_left),
+    @terrain_name(tiles, corners.bottom_right),
+  ]
 }
 
 // The ground tile that the editor chooses for a cell by itself.

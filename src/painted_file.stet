@@ -9,7 +9,7 @@ import ./json_layout
 import ./mistake { Mistake }
 import ./painted { Override, PaintedMap, Reason }
 import ./promises
-import ./tileset { CornerNames, Look, Terrain, Tile, Tileset }
+import ./tileset { CornerNames, Look, Terrain, Tile, Tileset, are_distinct }
 
 const format_name = "terrain-map/1"
 
@@ -119,34 +119,34 @@ pub fn is_converted_map(contents: [u8]) -> Bool {
   heading.format == format_name
 }
 
-// The tileset may list the map's terrains in any order.
-fn SavedMap.terrain_row(self, tiles: Tileset, row: [Int]) -> List<Terrain> {
-  proved require tiles.has_terrains(@terrains)
+// `known` has all of the map's terrains, in any order. Each gets its position there as its number.
+fn SavedMap.terrain_row(self, known: [Text], row: [Int]) -> List<Terrain> {
+  proved require every name in @terrains { known.has(name) }
   claim if every index in row { 0 <= index < @terrains.size } {
     succeeds and result.size == row.size
   }
 
-  claim if succeeds and @terrains == tiles.terrains {
+  claim if succeeds and @terrains == known and are_distinct(known) {
     every x, index in row { result[x] == index }
   }
 
   row.map(index => {
     name = @terrains.get(index) else fail Mistake { message: "there's no terrain number {index}" }
-    tiles.terrain_named(name) else panic("the tileset has the map's terrains")
+    known.find(name) else panic("the map's terrains are all known")
   })
 }
 
-fn SavedMap.terrain(self, tiles: Tileset) -> Grid<Terrain> {
-  proved require tiles.has_terrains(@terrains)
+fn SavedMap.terrain(self, known: [Text]) -> Grid<Terrain> {
+  proved require every name in @terrains { known.has(name) }
   claim if @has_valid_corners() {
     succeeds and result.height == @corners.size and result.width == @corners[0].size
   }
 
-  claim if @terrains == tiles.terrains and @has_valid_corners() {
+  claim if @terrains == known and are_distinct(known) and @has_valid_corners() {
     succeeds and @has_terrain(result)
   }
 
-  rows = @corners.map(row => @terrain_row(tiles, row))
+  rows = @corners.map(row => @terrain_row(known, row))
   if grid.from_rows(rows) is some(terrain) and terrain.width >= 2 and terrain.height >= 2 {
     return terrain
   }
@@ -171,7 +171,7 @@ pub spec fn has_same_overrides(restored: PaintedMap, original: PaintedMap) -> Bo
 }
 
 fn SavedMap.restore(self, tiles: Tileset) -> PaintedMap {
-  proved require tiles.has_terrains(@terrains)
+  claim if succeeds { result.is_numbered_for(tiles) }
   claim every own: Tileset, original: PaintedMap {
     if @describes(own, original) and promises.is_well_formed(own, original) { succeeds }
   }
@@ -197,7 +197,9 @@ fn SavedMap.restore(self, tiles: Tileset) -> PaintedMap {
   }
 
   if @format != format_name { fail Mistake { message: "the format isn't {format_name}" } }
-  var painted = PaintedMap { terrain: @terrain(tiles) }
+  unlisted_terrains = tiles.unlisted_among(@terrains)
+  terrain = @terrain(tiles.terrains + unlisted_terrains)
+  var painted = PaintedMap { terrain, unlisted_terrains }
   for i, decoration in @decorations {
     invariant every original: PaintedMap {
       if @has_decorations(original.decorations) {
@@ -241,12 +243,12 @@ fn SavedMap.restore(self, tiles: Tileset) -> PaintedMap {
   painted
 }
 
-// Adds any of the map's terrains that the tileset lacks, so that their tiles are just missing.
-pub fn parse(edit tiles: Tileset, text: Str) -> PaintedMap {
-  claim tiles.extends(old tiles)
+// The result is only for use with this tileset, whose numbers it has for its terrains.
+pub fn parse(tiles: Tileset, text: Str) -> PaintedMap {
+  claim if succeeds { result.is_numbered_for(tiles) }
   claim every original: PaintedMap {
-    if holds(text, old tiles, original) and promises.is_well_formed(old tiles, original) {
-      succeeds and result == original and identical(tiles, old tiles)
+    if holds(text, tiles, original) and promises.is_well_formed(tiles, original) {
+      succeeds and result == original
     }
   }
 
@@ -264,6 +266,5 @@ pub fn parse(edit tiles: Tileset, text: Str) -> PaintedMap {
     fail Mistake { message: "can't be read as a converted map: {e}" }
   }
 
-  tiles.add_terrains(saved.terrains)
   saved.restore(tiles)
 }

@@ -47,34 +47,34 @@ test "other files aren't taken for converted maps" {
 }
 
 test "a converted map reads back as it was written" (sample: SmallMap) {
-  var tiles = summer()
+  tiles = summer()
   painted = convert(tiles, sample.placed())
   text = write(tiles, painted)
-  expect parse(edit tiles, text) == painted
+  expect parse(tiles, text) == painted
 }
 
 test "names with quotes and accents read back" {
-  var tiles = tileset_file.parse("terrains \"pré\\\n1 decoration a\"b")
+  tiles = tileset_file.parse("terrains \"pré\\\n1 decoration a\"b")
   painted = convert(tiles, map_of("1"))
   text = write(tiles, painted)
-  expect parse(edit tiles, text) == painted
+  expect parse(tiles, text) == painted
 }
 
 test "another tileset finds the terrains by name" {
-  var tiles = tileset_file.parse("terrains water grass")
-  expect parse(edit tiles, sample_text).terrain.rows == [[1, 1, 0], [1, 1, 1]]
+  tiles = tileset_file.parse("terrains water grass")
+  expect parse(tiles, sample_text).terrain.rows == [[1, 1, 0], [1, 1, 1]]
 }
 
-test "a terrain that the tileset lacks is added to it, once" {
-  var tiles = summer()
-  painted = parse(edit tiles, sample_text.replace(`"water","cliff"`, `"lava","lava"`))
-  expect tiles.terrains == ["grass", "water", "cliff", "lava"]
+test "a terrain that the tileset lacks is numbered after its own, once" {
+  tiles = summer()
+  painted = parse(tiles, sample_text.replace(`"water","cliff"`, `"lava","lava"`))
+  expect painted.unlisted_terrains == ["lava"]
+  expect painted.corner_names_at(tiles, Point { x: 1, y: 0 }) == ["grass", "lava", "grass", "grass"]
   expect painted.terrain.rows == [[0, 0, 3], [0, 0, 0]]
 }
 
 fn complaint(part: Str, replacement: Str) -> Text? {
-  var tiles = summer()
-  _ = parse(edit tiles, sample_text.replace(part, replacement)) catch e { return e.message }
+  _ = parse(summer(), sample_text.replace(part, replacement)) catch e { return e.message }
   none
 }
 
@@ -96,7 +96,7 @@ test "a damaged map is refused" {
 test "no changed byte makes reading or redrawing panic" (position: u16, new_byte: u8) {
   var damaged = copy sample_text.bytes
   damaged[Int(position) % damaged.size] = new_byte
-  var tiles = summer()
-  painted = parse(edit tiles, damaged.utf8_lossy()) catch _ { return }
+  tiles = summer()
+  painted = parse(tiles, damaged.utf8_lossy()) catch _ { return }
   _ = painted.redraw(tiles) catch _ { return }
 }

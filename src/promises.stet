@@ -268,6 +268,7 @@ pub spec fn is_well_formed(tiles: Tileset, painted: PaintedMap) -> Bool {
   painted.width() > 0
     and painted.height() > 0
     and has_only_listed_terrains(tiles, painted.terrain)
+    and painted.unlisted_terrains.is_empty()
     and (every cell, _ in painted.decorations { painted.has(cell) })
     and every cell, _ in painted.overrides { painted.has(cell) }
 }

@@ -3,7 +3,7 @@ import printf
 import ./grid { Point, Tally }
 import ./missing { MissingList, MissingTile, Shortfall, WantedGround, lack_at, wanted_ground }
 import ./painted { Override, PaintedMap, Reason }
-import ./tileset { CornerNames, Corners, Tile, Tileset }
+import ./tileset { CornerNames, Tile, Tileset }
 
 pub fn summary(painted: PaintedMap) -> Text {
   counts = Reason.all.filter_map(reason => {
@@ -18,8 +18,6 @@ pub fn summary(painted: PaintedMap) -> Text {
 }
 
 fn spelled(names: CornerNames) -> Text { printf.replace_control_chars(names.join(" ")) }
-
-fn corner_names(tiles: Tileset, corners: Corners) -> Text { spelled(tiles.names_of(corners)) }
 
 fn ground_name(wanted: WantedGround) -> Text {
   match wanted {
@@ -43,7 +41,7 @@ fn printable_name(tile: MissingTile) -> Text { printf.replace_control_chars(tile
 // Words that say what an override's number stands for in this tileset, to follow "which".
 fn what_number_became(tiles: Tileset, painted: PaintedMap, tile: Tile) -> Text {
   if painted.kept_grounds.get(tile) is some(original) and tiles.grounds.get(tile) is some(corners) {
-    return "was \"{spelled(original.corners)}\", but is \"{corner_names(tiles, corners)}\""
+    return "was \"{spelled(original.corners)}\", but is \"{spelled(tiles.names_of(corners))}\""
   }
 
   "isn't ground"
@@ -51,6 +49,8 @@ fn what_number_became(tiles: Tileset, painted: PaintedMap, tile: Tile) -> Text {
 
 // Says why `redraw` can't draw a cell.
 pub fn explain_gap(tiles: Tileset, painted: PaintedMap, cell: Point, plain: Bool) -> Text {
+  proved require painted.is_numbered_for(tiles)
+
   tile = lack_at(tiles, painted, cell, plain).lowest
   if tile is :ground(_)
       and painted.overrides.get(cell) is some(kept)
@@ -109,6 +109,8 @@ fn mark_at(painted: PaintedMap, cell: Point) -> Str {
 }
 
 fn describe_override(tiles: Tileset, painted: PaintedMap, cell: Point, kept: Override) -> Text {
+  proved require painted.is_numbered_for(tiles)
+
   ground = match painted.follow(tiles, kept) {
     some(tile) => "tile {tile}"
     none => "{printable_name(:ground(wanted_ground(tiles, painted, cell, plain: false)))} (missing)"
@@ -116,7 +118,7 @@ fn describe_override(tiles: Tileset, painted: PaintedMap, cell: Point, kept: Ove
 
   instead = match painted.automatic_ground(tiles, cell) {
     some(tile) => "would choose {tile}"
-    none => "has no tile for {corner_names(tiles, painted.corners_at(cell))}"
+    none => "has no tile for {spelled(painted.corner_names_at(tiles, cell))}"
   }
 
   "{cell} {kept.reason.name}: keeps {ground}, where the editor {instead}"
@@ -124,6 +126,8 @@ fn describe_override(tiles: Tileset, painted: PaintedMap, cell: Point, kept: Ove
 
 // A picture of the map with its overrides marked, and then a line for each of them.
 pub fn overview(tiles: Tileset, painted: PaintedMap) -> Text {
+  proved require painted.is_numbered_for(tiles)
+
   var text = "{summary(painted)}\n\n"
   for y in 0..painted.height() {
     marks = List.filled_by(painted.width(), x => mark_at(painted, Point { x, y }))

@@ -25,17 +25,16 @@ pub fn convert_and_redraw(tiles: Tileset, csv: Str) -> Text {
 
   placed = placed_file.parse(csv)
   painted = convert(tiles, placed)
-  var season = tiles
-  restored = painted_file.parse(edit season, painted_file.write(tiles, painted))
+  restored = painted_file.parse(tiles, painted_file.write(tiles, painted))
   prove every cell: Point {
     if placed.has(cell) {
-      restored.has(cell) and restored.tile_at(season, cell) == placed.at(cell)
+      restored.has(cell) and restored.tile_at(tiles, cell) == placed.at(cell)
     }
   } by {
     equal_maps_draw_alike(tiles, restored, painted, cell)
   }
 
-  redrawn = restored.redraw(season)
+  redrawn = restored.redraw(tiles)
   proof same_cells_are_equal(redrawn, placed)
   placed_file.write(redrawn)
 }
@@ -56,10 +55,9 @@ pub fn convert_and_reskin(
   }
 
   painted = convert(own, placed)
-  var tiles = season
-  restored = painted_file.parse(edit tiles, painted_file.write(own, painted))
-  drawn = restored.redraw(tiles, options)
-  proof overrides_keep_corners(own, placed, painted, tiles, restored, options, drawn)
+  restored = painted_file.parse(season, painted_file.write(own, painted))
+  drawn = restored.redraw(season, options)
+  proof overrides_keep_corners(own, placed, painted, season, restored, options, drawn)
   drawn
 }
 

@@ -93,8 +93,8 @@ test "a tileset in another order redraws a saved map as the editor would" (recip
     grounds: summer.grounds.reversed(),
   }
 
-  var tiles = tileset_file.parse(winter.tileset_text())
-  painted = painted_file.parse(edit tiles, saved_text(summer))
+  tiles = tileset_file.parse(winter.tileset_text())
+  painted = painted_file.parse(tiles, saved_text(summer))
   redrawn = grid.filled_by(painted.width(), painted.height(), cell => painted.tile_at(tiles, cell))
   expect redrawn.rows == open_in_editor(summer).draw(winter)
 }

@@ -130,31 +130,22 @@ pub fn Tileset.new(take terrains: List<Text>) -> Tileset {
   Tileset { terrains }
 }
 
-// Lists those of these terrains that aren't listed yet. They have no tiles.
-pub fn Tileset.add_terrains(edit self, names: [Text]) {
-  claim @has_terrains(names)
-  claim @extends(old self)
-  claim if names == old @terrains { identical(self, old self) }
-
-  var listed = Set.of(@terrains)
-  for name in names {
-    if listed.has(name) { continue }
-    listed.add(name)
-    @terrains.push(name)
+// Those of these terrains that this tileset doesn't list, each once.
+pub fn Tileset.unlisted_among(self, names: [Text]) -> List<Text> {
+  claim every name: Text {
+    result.has(name) == (names.has(name) and not @terrains.has(name))
   }
-}
 
-pub spec fn Tileset.has_terrains(self, names: [Text]) -> Bool {
-  every name in names { @terrains.has(name) }
-}
+  claim if names == @terrains { result.is_empty() }
 
-// Whether this is the same tileset, but for any terrains that were added at the end of its list.
-pub spec fn Tileset.extends(self, original: Tileset) -> Bool {
-  @terrains.size >= original.terrains.size
-    and @terrains[..original.terrains.size] == original.terrains
-    and identical(@grounds, original.grounds)
-    and identical(@labels, original.labels)
-    and identical(@decorations, original.decorations)
+  var seen = Set.of(@terrains), unlisted = List<Text>()
+  for name in names {
+    if seen.has(name) { continue }
+    seen.add(name)
+    unlisted.push(name)
+  }
+
+  unlisted
 }
 
 pub fn Tileset.terrain_named(self, name: Str) -> Terrain? { @terrains.find(name) }

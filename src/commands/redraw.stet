@@ -34,9 +34,9 @@ pub fn redraw_file(map: cli.File, options: RedrawOptions) {
       and io.printed() == placed_file.write(placed).bytes
   }
 
-  var tiles = load(options.tiles, tileset_file.parse)
+  tiles = load(options.tiles, tileset_file.parse)
   check_has_style(tiles, options.tiles, options.style)
-  painted = load(map, text => painted_file.parse(edit tiles, text))
+  painted = load(map, text => painted_file.parse(tiles, text))
   placed = painted.redraw(tiles, options.for_drawing()) catch NoTile(gap) {
     message = report.explain_gap(tiles, painted, gap.cell, options.plain)
     fail Mistake { message }.in_file(map.text())

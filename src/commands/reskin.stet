@@ -34,17 +34,17 @@ fn reskin_name(map: cli.File, options: ReskinOptions) -> Text {
 }
 
 // Returns what became of the map, or fails with a Shortfall if it can't be drawn.
-fn reskin_file(edit tiles: Tileset, map: cli.File, options: ReskinOptions) -> Text {
+fn reskin_file(tiles: Tileset, map: cli.File, options: ReskinOptions) -> Text {
   // What's saved is the drawing of the map that was read, and success means that it was saved.
   claim before saving.save_map(_, _, contents, _, _) {
     last io.read_text(path, _) returned text
       and identical(path, map.path())
       and last painted_file.parse(read_with, parsed) returned painted
-      and read_with.extends(old tiles)
+      and identical(read_with, tiles)
       and parsed == text
       and last PaintedMap.redraw(drawn, used, how) returned placed
       and identical(drawn, painted)
-      and identical(used, read_with)
+      and identical(used, tiles)
       and how.plain == options.plain
       and how.style == options.style
       and contents == placed_file.plain_csv(placed.rows)
@@ -52,7 +52,7 @@ fn reskin_file(edit tiles: Tileset, map: cli.File, options: ReskinOptions) -> Te
 
   claim if succeeds { saving.save_map returned _ }
 
-  painted = load_with_link_advice(map, text => painted_file.parse(edit tiles, text))
+  painted = load_with_link_advice(map, text => painted_file.parse(tiles, text))
   placed = painted.redraw(tiles, options.for_drawing()) catch NoTile(_) {
     fail missing.survey(tiles, painted, options.plain)
   }
@@ -85,11 +85,11 @@ pub fn reskin_files(maps: [cli.File], options: ReskinOptions) {
   claim never uses Stdout except [io.write_stdout]
 
   var batch = Batch(maps, map => reskin_name(map, options))
-  var tiles = load_with_link_advice(options.tiles, tileset_file.parse)
+  tiles = load_with_link_advice(options.tiles, tileset_file.parse)
   check_has_style(tiles, options.tiles, options.style)
   var list = MissingList()
   for map in maps {
-    outcome = reskin_file(edit tiles, map, options) catch failure {
+    outcome = reskin_file(tiles, map, options) catch failure {
       match failure {
         Shortfall(shortfall) => {
           batch.count_failure()

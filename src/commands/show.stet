@@ -13,7 +13,7 @@ pub data ShowOptions {
 pub ShowOptions is cli.Cli { tiles as "-t --tiles FILE" }
 
 pub fn show_file(map: cli.File, options: ShowOptions) {
-  var tiles = load(options.tiles, tileset_file.parse)
-  painted = load(map, text => painted_file.parse(edit tiles, text))
+  tiles = load(options.tiles, tileset_file.parse)
+  painted = load(map, text => painted_file.parse(tiles, text))
   io.with_stdout(add => add(report.overview(tiles, painted)))
 }
