@@ -164,6 +164,61 @@ fn check_cell(painted: PaintedMap, cell: Point, is_taken: Bool, what: Str) {
   }
 }
 
+fn SavedMap.decorations_on(self, painted: PaintedMap) -> Map<Point, Text> {
+  var decorations = Map<Point, Text>()
+  for i, decoration in @decorations {
+    invariant every original: PaintedMap {
+      if @has_decorations(original.decorations) {
+        decorations.entry_list() == original.decorations.entry_list()[..i]
+      }
+    }
+
+    cell = Point { x: decoration.x, y: decoration.y }
+    check_cell(painted, cell, decorations.has(cell), "decoration")
+    decorations[cell] = decoration.name
+  }
+
+  decorations
+}
+
+fn SavedMap.overrides_on(self, painted: PaintedMap) -> Map<Point, Override> {
+  var overrides = Map<Point, Override>()
+  for i, kept in @overrides {
+    invariant every original: PaintedMap {
+      if @has_overrides(original.overrides) {
+        overrides.entry_list() == original.overrides.entry_list()[..i]
+      }
+    }
+
+    invariant every cell, _ in overrides { painted.has(cell) }
+
+    cell = Point { x: kept.x, y: kept.y }
+    check_cell(painted, cell, overrides.has(cell), "override")
+    overrides[cell] = Override { tile: kept.tile, reason: kept.reason }
+  }
+
+  overrides
+}
+
+fn SavedMap.looks(self) -> Map<Tile, Look> {
+  var looks = Map<Tile, Look>()
+  for i, ground in @kept_grounds {
+    invariant every original: PaintedMap {
+      if @has_kept_grounds(original.kept_grounds) {
+        looks.entry_list() == original.kept_grounds.entry_list()[..i]
+      }
+    }
+
+    if looks.has(ground.tile) {
+      fail Mistake { message: "there's more than one kept ground for tile {ground.tile}" }
+    }
+
+    looks[ground.tile] = Look { corners: ground.corners, label: ground.label }
+  }
+
+  looks
+}
+
 pub spec fn has_same_overrides(restored: PaintedMap, original: PaintedMap) -> Bool {
   restored.overrides == original.overrides
     and restored.kept_grounds == original.kept_grounds
@@ -200,46 +255,9 @@ fn SavedMap.restore(self, tiles: Tileset) -> PaintedMap {
   unlisted_terrains = tiles.unlisted_among(@terrains)
   terrain = @terrain(tiles.terrains + unlisted_terrains)
   var painted = PaintedMap { terrain, unlisted_terrains }
-  for i, decoration in @decorations {
-    invariant every original: PaintedMap {
-      if @has_decorations(original.decorations) {
-        painted.decorations.entry_list() == original.decorations.entry_list()[..i]
-      }
-    }
-
-    cell = Point { x: decoration.x, y: decoration.y }
-    check_cell(painted, cell, painted.decorations.has(cell), "decoration")
-    painted.decorations[cell] = decoration.name
-  }
-
-  for i, kept in @overrides {
-    invariant every original: PaintedMap {
-      if @has_overrides(original.overrides) {
-        painted.overrides.entry_list() == original.overrides.entry_list()[..i]
-      }
-    }
-
-    invariant every cell, _ in painted.overrides { painted.has(cell) }
-
-    cell = Point { x: kept.x, y: kept.y }
-    check_cell(painted, cell, painted.overrides.has(cell), "override")
-    painted.overrides[cell] = Override { tile: kept.tile, reason: kept.reason }
-  }
-
-  for i, ground in @kept_grounds {
-    invariant every original: PaintedMap {
-      if @has_kept_grounds(original.kept_grounds) {
-        painted.kept_grounds.entry_list() == original.kept_grounds.entry_list()[..i]
-      }
-    }
-
-    if painted.kept_grounds.has(ground.tile) {
-      fail Mistake { message: "there's more than one kept ground for tile {ground.tile}" }
-    }
-
-    painted.kept_grounds[ground.tile] = Look { corners: ground.corners, label: ground.label }
-  }
-
+  painted.decorations = @decorations_on(painted)
+  painted.overrides = @overrides_on(painted)
+  painted.kept_grounds = @looks()
   painted
 }
 
