@@ -219,7 +219,7 @@ fn SavedMap.looks(self) -> Map<Tile, Look> {
   looks
 }
 
-pub spec fn has_same_overrides(restored: PaintedMap, original: PaintedMap) -> Bool {
+pub spec fn has_same_overrides_and_looks(restored: PaintedMap, original: PaintedMap) -> Bool {
   restored.overrides == original.overrides
     and restored.kept_grounds == original.kept_grounds
     and every cell, _ in restored.overrides { restored.has(cell) }
@@ -241,7 +241,7 @@ fn SavedMap.restore(self, tiles: Tileset) -> PaintedMap {
     if succeeds
         and @has_overrides(original.overrides)
         and @has_kept_grounds(original.kept_grounds) {
-      has_same_overrides(result, original)
+      has_same_overrides_and_looks(result, original)
     }
   }
 
@@ -275,9 +275,9 @@ pub fn parse(tiles: Tileset, text: Str) -> PaintedMap {
     if holds(text, own, original) and promises.is_well_formed(own, original) { succeeds }
   }
 
-  // Any season's tileset reads the overrides as they were saved.
+  // Any season's tileset reads the overrides, and their tiles' looks, as they were saved.
   claim every own: Tileset, original: PaintedMap {
-    if succeeds and holds(text, own, original) { has_same_overrides(result, original) }
+    if succeeds and holds(text, own, original) { has_same_overrides_and_looks(result, original) }
   }
 
   saved = json.decode<SavedMap>(text) catch e {

@@ -1,4 +1,6 @@
-// The rules in NOTES.md, as the terms in which `convert` claims them.
+// The terms in which other modules claim the rules in NOTES.md. The first are about converting a
+// map, and the rest about drawing it in other seasons and styles, and reading it back from its
+// file.
 import ./grid { Grid, Point }
 import ./painted { Override, PaintedMap }
 import ./tileset { CornerNames, Corners, Look, Terrain, Tile, Tileset, first_listed }

@@ -1,4 +1,5 @@
-// Describes a converted map for the person who has to tidy it up.
+// Words what the commands report: a converted map's summary and overview, why `redraw` can't draw a
+// cell, and `reskin`'s line for each map and list of missing tiles.
 import printf
 import ./grid { Point, Tally }
 import ./missing { MissingList, MissingTile, Shortfall, WantedGround, lack_at, wanted_ground }

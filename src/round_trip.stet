@@ -57,7 +57,7 @@ pub fn convert_and_reskin(
   painted = convert(own, placed)
   restored = painted_file.parse(season, painted_file.write(own, painted))
   drawn = restored.redraw(season, options)
-  proof overrides_keep_corners(own, placed, painted, season, restored, options, drawn)
+  proof overrides_keep_corners_and_labels(own, placed, painted, season, restored, options, drawn)
   drawn
 }
 

@@ -12,20 +12,22 @@ fn file_name(path: Str) -> Str {
 fn stem(path: Str) -> Str { file_name(path).cut_last('.').0 }
 
 // levels/lake.csv becomes lake.terrain.json.
-pub fn output_name(input_path: Str) -> Text { "{stem(input_path)}.terrain.json" }
+pub fn converted_name(input_path: Str) -> Text { "{stem(input_path)}.terrain.json" }
 
-expect output_name("levels/lake.csv") == "lake.terrain.json"
-expect output_name("1.2.csv") == "1.2.terrain.json"
-expect output_name("../v1.0/lake") == "lake.terrain.json"
+expect converted_name("levels/lake.csv") == "lake.terrain.json"
+expect converted_name("1.2.csv") == "1.2.terrain.json"
+expect converted_name("../v1.0/lake") == "lake.terrain.json"
 
 // With winter.tiles, maps/lake.terrain.json becomes lake.winter.csv.
-pub fn reskin_name(map_path: Str, tiles_path: Str) -> Text {
+pub fn reskinned_name(map_path: Str, tiles_path: Str) -> Text {
   "{file_name(map_path).trim_suffix(".terrain.json")}.{stem(tiles_path)}.csv"
 }
 
-expect reskin_name("maps/lake.terrain.json", "seasons/winter.tiles") == "lake.winter.csv"
-expect reskin_name("lake.json", "winter.2.tiles") == "lake.json.winter.2.csv"
-expect reskin_name("a.terrain.json.terrain.json", "../v1.0/winter") == "a.terrain.json.winter.csv"
+expect reskinned_name("maps/lake.terrain.json", "seasons/winter.tiles") == "lake.winter.csv"
+expect reskinned_name("lake.json", "winter.2.tiles") == "lake.json.winter.2.csv"
+
+expect reskinned_name("a.terrain.json.terrain.json", "../v1.0/winter")
+  == "a.terrain.json.winter.csv"
 
 // A link counts as a file, wherever it leads.
 pub fn has_file(folder: Path, name: Str) -> Bool {

@@ -19,7 +19,7 @@ pub data ConvertOptions {
 
 pub ConvertOptions is cli.Cli { tiles as "-t --tiles FILE", out as "-o --out DIR" }
 
-fn output_name(map: cli.File) -> Text { saving.output_name(map.setting().path_text()) }
+fn converted_name(map: cli.File) -> Text { saving.converted_name(map.setting().path_text()) }
 
 // Returns the map's summary.
 fn convert_file(tiles: Tileset, map: cli.File, options: ConvertOptions) -> Text {
@@ -39,7 +39,7 @@ fn convert_file(tiles: Tileset, map: cli.File, options: ConvertOptions) -> Text 
 
   painted = convert(tiles, load_with_link_advice(map, placed_file.parse))
   contents = painted_file.write(tiles, painted)
-  saving.save_map(options.out.path(), output_name(map), contents, :converted, options.force)
+  saving.save_map(options.out.path(), converted_name(map), contents, :converted, options.force)
   report.summary(painted)
 }
 
@@ -56,7 +56,7 @@ pub fn convert_files(maps: [cli.File], options: ConvertOptions) {
   claim never uses Console except [io.write_stdout]
   claim never uses Stdout except [io.write_stdout]
 
-  var batch = Batch(maps, output_name)
+  var batch = Batch(maps, converted_name)
   tiles = load_with_link_advice(options.tiles, tileset_file.parse)
   for map in maps {
     summary = convert_file(tiles, map, options) catch mistake {

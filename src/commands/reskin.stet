@@ -29,8 +29,8 @@ pub ReskinOptions is cli.Cli {
 
 fn ReskinOptions.for_drawing(self) -> DrawOptions { DrawOptions { plain: @plain, style: @style } }
 
-fn reskin_name(map: cli.File, options: ReskinOptions) -> Text {
-  saving.reskin_name(map.setting().path_text(), options.tiles.setting().path_text())
+fn reskinned_name(map: cli.File, options: ReskinOptions) -> Text {
+  saving.reskinned_name(map.setting().path_text(), options.tiles.setting().path_text())
 }
 
 // Returns what became of the map, or fails with a Shortfall if it can't be drawn.
@@ -57,7 +57,7 @@ fn reskin_file(tiles: Tileset, map: cli.File, options: ReskinOptions) -> Text {
     fail missing.survey(tiles, painted, options.plain)
   }
 
-  name = reskin_name(map, options)
+  name = reskinned_name(map, options)
   saving.save_map(options.out.path(), name, placed_file.write(placed), :csv, options.force)
   report.saved_as(name, painted.count_plain(tiles), unchecked.tally(tiles, painted))
 }
@@ -65,7 +65,7 @@ fn reskin_file(tiles: Tileset, map: cli.File, options: ReskinOptions) -> Text {
 // The name of the file that `--out` already has for a map, if any. It can't fail, so that the map
 // is always listed.
 fn earlier_file(map: cli.File, options: ReskinOptions) -> Text? {
-  name = reskin_name(map, options)
+  name = reskinned_name(map, options)
   is_there = saving.has_file(options.out.path(), name) catch e {
     Mistake.from_io(e).print()
     return none
@@ -84,7 +84,7 @@ pub fn reskin_files(maps: [cli.File], options: ReskinOptions) {
   claim never uses Console except [io.write_stdout]
   claim never uses Stdout except [io.write_stdout]
 
-  var batch = Batch(maps, map => reskin_name(map, options))
+  var batch = Batch(maps, map => reskinned_name(map, options))
   tiles = load_with_link_advice(options.tiles, tileset_file.parse)
   check_has_style(tiles, options.tiles, options.style)
   var list = MissingList()

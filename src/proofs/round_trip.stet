@@ -2,7 +2,7 @@
 // its original tile's corners and label.
 part of round_trip
 
-proof fn overrides_keep_corners(
+proof fn overrides_keep_corners_and_labels(
   own: Tileset,
   placed: Grid<Tile>,
   painted: PaintedMap,
@@ -15,7 +15,7 @@ proof fn overrides_keep_corners(
   require promises.marks_only_unknown_tiles(own, painted)
   require promises.lifts_every_decoration(own, placed, painted)
   require promises.records_kept_grounds(own, painted)
-  require painted_file.has_same_overrides(restored, painted)
+  require painted_file.has_same_overrides_and_looks(restored, painted)
   require drawn.width == restored.width() and drawn.height == restored.height()
   require every cell: Point {
     if restored.has(cell) {
