@@ -139,7 +139,15 @@ pub fn Tileset.unlisted_among(self, names: [Text]) -> List<Text> {
   claim if names == @terrains { result.is_empty() }
 
   var seen = Set.of(@terrains), unlisted = List<Text>()
-  for name in names {
+  for at, name in names {
+    invariant every other: Text {
+      seen.has(other) == (@terrains.has(other) or unlisted.has(other))
+    }
+
+    invariant every other: Text {
+      unlisted.has(other) == (names[..at].has(other) and not @terrains.has(other))
+    }
+
     if seen.has(name) { continue }
     seen.add(name)
     unlisted.push(name)

@@ -6,7 +6,7 @@ import printf
 import unicode
 import ../mistake { Mistake }
 
-pub type Batch { failures: Int = 0, lost_output: io.Error? = none }
+pub type Batch { pub readonly failures: Size = 0, lost_output: io.Error? = none }
 
 // Refuses maps that would be saved under one name. Many disks ignore case, and whether an accent is
 // a character of its own.

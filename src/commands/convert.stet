@@ -59,6 +59,8 @@ pub fn convert_files(maps: [cli.File], options: ConvertOptions) {
   var batch = Batch(maps, converted_name)
   tiles = load_with_link_advice(options.tiles, tileset_file.parse)
   for map in maps {
+    invariant if batch.failures == 0 { convert_file never failed }
+
     summary = convert_file(tiles, map, options) catch mistake {
       batch.skip(mistake)
       continue

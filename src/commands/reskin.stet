@@ -89,6 +89,8 @@ pub fn reskin_files(maps: [cli.File], options: ReskinOptions) {
   check_has_style(tiles, options.tiles, options.style)
   var list = MissingList()
   for map in maps {
+    invariant if batch.failures == 0 { reskin_file never failed }
+
     outcome = reskin_file(tiles, map, options) catch failure {
       match failure {
         Shortfall(shortfall) => {
