@@ -48,18 +48,17 @@ pub fn wanted_ground(
 // otherwise its decoration. `above` is a decoration that stands on missing ground.
 pub data Lack { lowest: MissingTile, above: MissingTile? = none }
 
-// The cell must be one that can't be drawn.
-pub fn lack_at(tiles: Tileset, painted: PaintedMap, cell: Point, plain: Bool) -> Lack {
+// The cell must be one that can't be drawn. As a call, this would slow `survey` by about a tenth.
+pub inline fn lack_at(tiles: Tileset, painted: PaintedMap, cell: Point, plain: Bool) -> Lack {
   proved require painted.is_numbered_for(tiles)
 
-  decoration = painted.decorations.get(cell)
   if painted.ground_at(tiles, cell, plain) is some(ground) {
-    name = decoration else panic("bare ground can always be drawn")
+    name = painted.decorations.get(cell) else panic("bare ground can always be drawn")
     return Lack { lowest: :decoration(name, ground) }
   }
 
   wanted = wanted_ground(tiles, painted, cell, plain)
-  name = decoration else return Lack { lowest: :ground(wanted) }
+  name = painted.decorations.get(cell) else return Lack { lowest: :ground(wanted) }
   Lack { above: :decoration_on_missing(name, wanted), lowest: :ground(wanted) }
 }
 

@@ -55,7 +55,8 @@ fn PaintedMap.terrain_name(self, tiles: Tileset, terrain: Terrain) -> Text {
   if terrain < listed { tiles.terrains[terrain] } else { @unlisted_terrains[terrain - listed] }
 }
 
-pub fn PaintedMap.corner_names_at(self, tiles: Tileset, cell: Point) -> CornerNames {
+// This is inline because a report may need it for every cell of a map.
+pub inline fn PaintedMap.corner_names_at(self, tiles: Tileset, cell: Point) -> CornerNames {
   corners = @corners_at(cell)
   [
     @terrain_name(tiles, corners.top_left),

@@ -9,7 +9,7 @@ import ./json_layout
 import ./mistake { Mistake }
 import ./painted { Override, PaintedMap, Reason }
 import ./promises
-import ./tileset { CornerNames, Look, Terrain, Tile, Tileset, are_distinct }
+import ./tileset { CornerNames, Look, Terrain, Tile, Tileset }
 
 const format_name = "terrain-map/1"
 
@@ -119,34 +119,36 @@ pub fn is_converted_map(contents: [u8]) -> Bool {
   heading.format == format_name
 }
 
-// `known` has all of the map's terrains, in any order. Each gets its position there as its number.
-fn SavedMap.terrain_row(self, known: [Text], row: [Int]) -> List<Terrain> {
-  proved require every name in @terrains { known.has(name) }
+// The tileset may list the map's terrains in any order. Those in `unlisted` are numbered after its
+// own.
+fn SavedMap.terrain_row(self, tiles: Tileset, unlisted: [Text], row: [Int]) -> List<Terrain> {
+  proved require every name in @terrains { tiles.terrains.has(name) or unlisted.has(name) }
   claim if every index in row { 0 <= index < @terrains.size } {
     succeeds and result.size == row.size
   }
 
-  claim if succeeds and @terrains == known and are_distinct(known) {
+  claim if succeeds and @terrains == tiles.terrains {
     every x, index in row { result[x] == index }
   }
 
   row.map(index => {
     name = @terrains.get(index) else fail Mistake { message: "there's no terrain number {index}" }
-    known.find(name) else panic("the map's terrains are all known")
+    if tiles.terrain_named(name) is some(listed) { return listed }
+    tiles.terrains.size + (unlisted.find(name) else panic("a terrain is either listed or unlisted"))
   })
 }
 
-fn SavedMap.terrain(self, known: [Text]) -> Grid<Terrain> {
-  proved require every name in @terrains { known.has(name) }
+fn SavedMap.terrain(self, tiles: Tileset, unlisted: [Text]) -> Grid<Terrain> {
+  proved require every name in @terrains { tiles.terrains.has(name) or unlisted.has(name) }
   claim if @has_valid_corners() {
     succeeds and result.height == @corners.size and result.width == @corners[0].size
   }
 
-  claim if @terrains == known and are_distinct(known) and @has_valid_corners() {
+  claim if @terrains == tiles.terrains and @has_valid_corners() {
     succeeds and @has_terrain(result)
   }
 
-  rows = @corners.map(row => @terrain_row(known, row))
+  rows = @corners.map(row => @terrain_row(tiles, unlisted, row))
   if grid.from_rows(rows) is some(terrain) and terrain.width >= 2 and terrain.height >= 2 {
     return terrain
   }
@@ -253,7 +255,7 @@ fn SavedMap.restore(self, tiles: Tileset) -> PaintedMap {
 
   if @format != format_name { fail Mistake { message: "the format isn't {format_name}" } }
   unlisted_terrains = tiles.unlisted_among(@terrains)
-  terrain = @terrain(tiles.terrains + unlisted_terrains)
+  terrain = @terrain(tiles, unlisted_terrains)
   var painted = PaintedMap { terrain, unlisted_terrains }
   painted.decorations = @decorations_on(painted)
   painted.overrides = @overrides_on(painted)

@@ -65,12 +65,14 @@ test "another tileset finds the terrains by name" {
   expect parse(tiles, sample_text).terrain.rows == [[1, 1, 0], [1, 1, 1]]
 }
 
-test "a terrain that the tileset lacks is numbered after its own, once" {
+test "a terrain that the tileset lacks gets one number, after its own" {
   tiles = summer()
-  painted = parse(tiles, sample_text.replace(`"water","cliff"`, `"lava","lava"`))
-  expect painted.unlisted_terrains == ["lava"]
-  expect painted.corner_names_at(tiles, Point { x: 1, y: 0 }) == ["grass", "lava", "grass", "grass"]
-  expect painted.terrain.rows == [[0, 0, 3], [0, 0, 0]]
+  painted = parse(
+    tiles,
+    sample_text.replace(`"water","cliff"`, `"lava","lava"`).replace("[0,0,0]", "[0,0,2]"),
+  )
+  expect painted.corner_names_at(tiles, Point { x: 1, y: 0 }) == ["grass", "lava", "grass", "lava"]
+  expect painted.terrain.rows == [[0, 0, 3], [0, 0, 3]]
 }
 
 fn complaint(part: Str, replacement: Str) -> Text? {

@@ -130,7 +130,7 @@ pub fn Tileset.new(take terrains: List<Text>) -> Tileset {
   Tileset { terrains }
 }
 
-// Those of these terrains that this tileset doesn't list, each once.
+// Those of these terrains that this tileset doesn't list.
 pub fn Tileset.unlisted_among(self, names: [Text]) -> List<Text> {
   claim every name: Text {
     result.has(name) == (names.has(name) and not @terrains.has(name))
@@ -138,22 +138,8 @@ pub fn Tileset.unlisted_among(self, names: [Text]) -> List<Text> {
 
   claim if names == @terrains { result.is_empty() }
 
-  var seen = Set.of(@terrains), unlisted = List<Text>()
-  for at, name in names {
-    invariant every other: Text {
-      seen.has(other) == (@terrains.has(other) or unlisted.has(other))
-    }
-
-    invariant every other: Text {
-      unlisted.has(other) == (names[..at].has(other) and not @terrains.has(other))
-    }
-
-    if seen.has(name) { continue }
-    seen.add(name)
-    unlisted.push(name)
-  }
-
-  unlisted
+  listed = Set.of(@terrains)
+  names.filter(name => not listed.has(name))
 }
 
 pub fn Tileset.terrain_named(self, name: Str) -> Terrain? { @terrains.find(name) }
